@@ -1,0 +1,88 @@
+// One floating bridge: when a pilgrim may step on, and where everyone on it is.
+import ./tuning { Rate, one_a_second, ticks_per_second }
+
+// The least distance from one pilgrim to the next. Distances are in a unit that makes a Rate of one
+// a second cover exactly this much in a second.
+pub const spacing = one_a_second * ticks_per_second
+pub const length = 480 * spacing
+
+// How far an unhurried pilgrim walks in a tick, which gets them across in 16 seconds.
+pub const stroll = 30 * one_a_second
+
+// How far someone is from the gate. No value of this type is off the bridge.
+pub type Place = Int where 0 <= it < length
+
+pub type Bridge {
+  // Everyone who is crossing, beginning with the one who is furthest along.
+  pub readonly walkers: List<Place> = [],
+  // How many have ever stepped on.
+  pub readonly boarded: Int = 0,
+  // This grows by the rate at each tick, and a beat falls whenever it passes `spacing`.
+  pub readonly phase: Int = spacing,
+}
+  // Nobody is jostled.
+  claim every i in 1..@walkers.size { @walkers[i - 1] - @walkers[i] >= spacing }
+  // So by the next beat there's room for one more, and nobody ever has to miss a beat.
+  claim every place in @walkers { place >= @phase }
+  claim 0 < @phase <= spacing
+
+pub fn Bridge.new() -> Bridge { Bridge {} }
+
+// What happened on a bridge in one tick. Those who stepped on are given by how far they've come
+// since, which tells just when in the tick they did.
+pub data Traffic { newcomers: List<Place>, landed: Size }
+
+// Lets one tick pass. One pilgrim steps on at each beat, until `allowed` of them have.
+pub fn Bridge.tick(edit self, rate: Rate, allowed: Size) -> Traffic {
+  spec beats = (old @phase + rate - 1) / spacing
+  claim @phase == old @phase + rate - beats * spacing
+  claim result.newcomers.size == min(beats, allowed)
+  claim every i, place in result.newcomers { place == old @phase + rate - (i + 1) * spacing }
+  claim @boarded == old @boarded + result.newcomers.size
+  claim @walkers.size == old @walkers.size - result.landed + result.newcomers.size
+
+  // Nobody falls, stops or overtakes. They all go the same way, and leave only by the far end.
+  claim result.landed <= old @walkers.size
+  claim every i, place in old @walkers {
+    if i < result.landed {
+      place + stroll + rate >= length
+    } else {
+      @walkers[i - result.landed] == place + stroll + rate
+    }
+  }
+
+  // A thicker stream walks faster, by just enough to make room for those behind.
+  landed = walk(edit @walkers, stroll + rate)
+  var newcomers = List<Place>()
+  @phase += rate
+  while @phase > spacing {
+    invariant @phase > 0 and (old @phase + rate - @phase) % spacing == 0
+
+    @phase -= spacing
+    if newcomers.size < allowed {
+      newcomers.push(@phase)
+      @walkers.push(@phase)
+    }
+  }
+
+  @boarded += newcomers.size
+  Traffic { newcomers, landed }
+}
+
+// Moves everyone forward, and returns how many reached the far bank.
+fn walk(edit walkers: List<Place>, distance: Size) -> Size {
+  landed = walkers.find_where(place => place + distance < length) else walkers.size
+  walkers.remove_range(0, landed)
+  for edit place in walkers { place += distance }
+  landed
+}
+
+pub fn Bridge.has_room(self) -> Bool { @walkers.all(place => place >= spacing) }
+
+// Makes a beat fall at the very start of the next tick.
+pub fn Bridge.restart_beat(edit self) {
+  proved require @has_room()
+  claim identical(self, Bridge { ..old self, phase: spacing })
+
+  @phase = spacing
+}
