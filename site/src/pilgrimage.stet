@@ -1,0 +1,125 @@
+// The whole million: who is waiting, who is on which bridge, and who has arrived.
+import ./bridge { Bridge, Place, spacing }
+import ./tuning { Gate, Pace, Rate, one_a_second, slowest_pace, ticks_per_second }
+
+pub const everyone = 1_000_000
+
+pub type Headcount = Int where 0 <= it <= everyone
+
+pub type Pilgrimage {
+  pub readonly waiting: Headcount,
+  pub readonly arrived: Headcount,
+  bridges: List<Bridge>,
+  pub readonly open_gates: List<Gate> = [],
+  pub readonly pace: Pace = slowest_pace,
+}
+  claim @bridges.size == Gate.all.size
+  // Those waiting, crossing and arrived always total a million.
+  claim @waiting + @bridges.sum(bridge => bridge.walkers.size) + @arrived == everyone
+  // The last pilgrim crosses alone: once nobody is waiting, all of the others have arrived.
+  claim if @waiting == 0 { @arrived >= everyone - 1 }
+
+pub fn Pilgrimage.new(arrived: Headcount = 0) -> Pilgrimage {
+  claim result.arrived == arrived and result.waiting == everyone - arrived
+
+  Pilgrimage { waiting: everyone - arrived, arrived, bridges: List.filled(Gate.all.size, Bridge()) }
+}
+
+pub fn Pilgrimage.bridge(self, gate: Gate) -> read Bridge { @bridges[Int(gate)] }
+
+pub fn Pilgrimage.crossing(self) -> Int {
+  claim @waiting + result + @arrived == everyone
+
+  @bridges.sum(bridge => bridge.walkers.size)
+}
+
+// The last pilgrim is never hurried, whatever the pace.
+pub fn Pilgrimage.rate(self, gate: Gate) -> Rate {
+  gate.rate(if @waiting == 0 { slowest_pace } else { @pace })
+}
+
+// A gate that opens after a silence lets its first pilgrim on at once. One that joins others waits
+// for its place in their rhythm.
+pub fn Pilgrimage.direct(edit self, open_gates: [Gate], pace: Pace) {
+  claim @open_gates == open_gates and @pace == pace
+  claim @waiting == old @waiting and @arrived == old @arrived
+  claim if not old @open_gates.is_empty() { identical(@bridges, old @bridges) }
+
+  breaks_silence = @open_gates.is_empty() and not open_gates.is_empty()
+  if breaks_silence and @bridges.all(bridge => bridge.has_room()) {
+    for edit bridge in @bridges { bridge.restart_beat() }
+  }
+
+  @open_gates = open_gates
+  @pace = pace
+}
+
+// One pilgrim's step onto the planks. `number` counts those who took this bridge before them, and
+// `walked` is how far they had come by the end of the tick.
+pub data Footfall { gate: Gate, number: Int, rate: Rate, walked: Place }
+
+// When the foot fell, from 0 at the start of the tick to just under 1 at its end.
+pub fn Footfall.moment(self) -> F64 { 1.0 - F64(@walked) / F64(@rate) }
+
+// Lets one tick pass on every bridge.
+pub fn Pilgrimage.tick(edit self) -> List<Footfall> {
+  // Everyone who leaves the near bank makes one footfall, and nothing else makes one.
+  claim result.size == old @waiting - @waiting
+  claim every footfall in result { @open_gates.has(footfall.gate) }
+  claim @arrived >= old @arrived
+  claim @open_gates == old @open_gates and @pace == old @pace
+  claim every gate: Gate { keeps_time(old self, self, gate, 1) }
+
+  var footfalls = List<Footfall>()
+  for gate in Gate.all { footfalls.append(@tick_bridge(gate)) }
+  footfalls
+}
+
+// Lets time pass with nobody listening.
+pub fn Pilgrimage.pass(edit self, ticks: Size) {
+  claim every gate: Gate { keeps_time(old self, self, gate, ticks) }
+
+  // So in any one second, the number who step on is less than one away from the rate.
+  claim every gate in @open_gates {
+    stepped = @bridge(gate).boarded - (old self).bridge(gate).boarded
+    if ticks == ticks_per_second and @waiting > 1 {
+      (stepped - 1) * one_a_second < gate.rate(@pace) < (stepped + 1) * one_a_second
+    }
+  }
+
+  for _ in 0..ticks { _ = @tick() }
+}
+
+// Until only the last pilgrim is left, an open gate lets one on for each beat, and its beats come
+// at exactly its rate. The part of a beat that's left over is carried in the phase. A shut gate
+// lets nobody on.
+spec fn keeps_time(before: Pilgrimage, after: Pilgrimage, gate: Gate, ticks: Int) -> Bool {
+  stepped = after.bridge(gate).boarded - before.bridge(gate).boarded
+  carried = after.bridge(gate).phase - before.bridge(gate).phase
+  if before.open_gates.has(gate) {
+    after.waiting <= 1 or stepped * spacing + carried == ticks * gate.rate(before.pace)
+  } else {
+    stepped == 0
+  }
+}
+
+fn Pilgrimage.tick_bridge(edit self, gate: Gate) -> List<Footfall> {
+  rate = @rate(gate)
+  allowed = @allowed_through(gate)
+  first = @bridge(gate).boarded
+  traffic = @bridges[Int(gate)].tick(rate, allowed)
+  @waiting -= traffic.newcomers.size
+  @arrived += traffic.landed
+  List.filled_by(traffic.newcomers.size, i => Footfall {
+    gate,
+    number: first + i,
+    rate,
+    walked: traffic.newcomers[i],
+  })
+}
+
+// One pilgrim is held back until all of the others have arrived.
+fn Pilgrimage.allowed_through(self, gate: Gate) -> Size {
+  if not @open_gates.has(gate) or @waiting == 0 { return 0 }
+  if @arrived == everyone - 1 { 1 } else { @waiting - 1 }
+}
