@@ -1,0 +1,103 @@
+import math { tau }
+import ./pilgrimage { everyone }
+import ./timber { sample_rate }
+
+fn playing(gates: [Gate], pace: Pace) -> Instrument {
+  var instrument = Instrument(Pilgrimage())
+  instrument.play(Touch { gates, pace })
+  instrument
+}
+
+fn record_stereo(edit instrument: Instrument, samples: Size) -> List<F32> {
+  var block = List.filled(2 * samples, F32(0.0))
+  instrument.fill(edit block)
+  block
+}
+
+fn record_second(edit instrument: Instrument) -> List<F64> {
+  block = record_stereo(edit instrument, sample_rate)
+  List.filled_by(sample_rate, i => F64(block[2 * i] + block[2 * i + 1]) / 2.0)
+}
+
+fn power(sound: [F64]) -> F64 { math.dot(sound, sound) / F64(sound.size) }
+
+// The share of a sound's power that's at one frequency.
+fn share_at(sound: [F64], hertz: Int) -> F64 {
+  var real = 0.0, imaginary = 0.0
+  for i, sample in sound {
+    angle = tau * F64(i * hertz % sample_rate) / F64(sample_rate)
+    real += sample * angle.cos()
+    imaginary += sample * angle.sin()
+  }
+
+  2.0 * (real.hypot(imaginary) / F64(sound.size)).powi(2) / power(sound)
+}
+
+// The time in milliseconds of each sound that comes after a twentieth of a second of quiet.
+fn knocks(sound: [F64]) -> List<Int> {
+  var times = List<Int>(), last_loud = -sample_rate
+  for i, sample in sound {
+    if sample.abs() < 0.01 { continue }
+    if i - last_loud > sample_rate / 20 { times.push(i * 1000 / sample_rate) }
+    last_loud = i
+  }
+
+  times
+}
+
+test "there's no sound without a footfall" {
+  var shut = playing([], 25_600)
+  expect power(record_second(edit shut)) == 0.0
+
+  var deserted = Instrument(Pilgrimage(arrived: everyone))
+  deserted.play(Touch { gates: Gate.all, pace: 25_600 })
+  expect power(record_second(edit deserted)) == 0.0
+}
+
+test "each pilgrim makes one knock, and walks on in silence" {
+  var instrument = playing([:k], 200)
+  expect knocks(record_second(edit instrument)) == [0, 250, 500, 750]
+  instrument.play(Touch { gates: [], pace: 200 })
+  expect power(record_second(edit instrument)[5000..]) == 0.0
+  expect instrument.pilgrimage.crossing() == 4
+}
+
+test "a note's pitch is the number who stepped on in that second" {
+  (gate, pace, hertz) = each(
+    (Gate.a, 11_000, 110),
+    (Gate.h, 26_400, 440),
+    (Gate.j, 40_000, 750),
+    (Gate.k, 51_200, 1024),
+  )
+  var instrument = playing([gate], pace)
+  sound = record_second(edit instrument)
+  expect everyone - instrument.pilgrimage.waiting == hertz
+  expect share_at(sound, hertz) > 0.05
+  expect share_at(sound, hertz - 1) + share_at(sound, hertz + 1) < 0.001
+  expect math.sum(List.filled_by(12, i => share_at(sound, (i + 1) * hertz))) > 0.98
+}
+
+test "two against three rises into a perfect fifth" {
+  var instrument = playing([:a, :g], 200)
+  expect knocks(record_second(edit instrument)) == [0, 333, 500, 666]
+  instrument.play(Touch { gates: [:a, :g], pace: 20_000 })
+  _ = record_second(edit instrument)
+  sound = record_second(edit instrument)
+  expect share_at(sound, 200) > 0.15 and share_at(sound, 300) > 0.15
+}
+
+test "every pace can be heard, and none clips" {
+  gates = Gate.all[..each(1, 3, 8)]
+  for octave in 0..=9 {
+    var instrument = playing(gates, 100 << octave)
+    peak = record_stereo(edit instrument, 12_000).map(it => F64(it).abs()).max() else 0.0
+    expect 0.1 < peak < 0.9
+  }
+}
+
+test "the sound is the same in blocks of any size" (sizes: List<u8>) {
+  var whole = playing([:a, :j], 30_000), pieces = playing([:a, :j], 30_000)
+  var joined = List<F32>()
+  for size in sizes { joined.append(record_stereo(edit pieces, size)) }
+  expect joined == record_stereo(edit whole, joined.size / 2)
+}
