@@ -32,6 +32,12 @@ pub fn Gate.rate(self, pace: Pace) -> Rate { @beats * pace }
 
 pub fn per_second(rate: Rate) -> F64 { F64(rate) / F64(one_a_second) }
 
+// The number a second, which has no decimal places only if it's exactly whole.
+pub fn rate_text(rate: Rate) -> Text {
+  places = if rate % one_a_second == 0 { 0 } else if rate < 10 * one_a_second { 2 } else { 1 }
+  per_second(rate).to_fixed(places)
+}
+
 // At every pace, the gates' rates are in these simple ratios to the first one's.
 pub proof fn ratios_are_exact(pace: Pace) {
   spec first = Gate.a.rate(pace)

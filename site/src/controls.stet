@@ -1,0 +1,62 @@
+// What each key and each pointer does.
+import ./hands { Holder }
+import ./performance
+import ./tuning { Gate }
+
+fn press(holder: Holder, gate: Gate) {
+  performance.wake()
+  hands.press(holder, gate)
+}
+
+// Keys are known by where they are, so that the gates are in a row on any keyboard.
+fn gate_of(event: KeyEvent) -> Gate? {
+  Gate.from_name((try event.code.strip_prefix("Key")).lower_ascii())
+}
+
+pub fn key_down(event: KeyEvent) {
+  if event.ctrl or event.alt or event.meta { return }
+
+  if gate_of(event) is some(gate) {
+    if not event.repeat { press(:key(gate), gate) }
+
+    // Otherwise Space would press whichever button was last clicked.
+    Window.focus("instrument")
+  } else {
+    match event.key {
+      "ArrowUp" => hands.step(1)
+      "ArrowDown" => hands.step(-1)
+      "PageUp" => hands.step(12)
+      "PageDown" => hands.step(-12)
+      " " => if not event.repeat { hands.toggle_propping() }
+      "Escape" => hands.shut_gates()
+      else => return
+    }
+  }
+
+  event.prevent_default()
+}
+
+pub fn key_up(event: KeyEvent) {
+  if gate_of(event) is some(gate) { hands.release(:key(gate)) }
+
+  // A Mac doesn't report the keys that were let go while Command was down.
+  if event.key == "Meta" {
+    for gate in Gate.all { hands.release(:key(gate)) }
+  }
+}
+
+pub fn pointer_down(event: PointerEvent, gate: Gate) {
+  if event.button == 0 { press(:pointer(event.id), gate) }
+}
+
+pub fn pointer_up(event: PointerEvent) { hands.release(:pointer(event.id)) }
+
+// Enter or a screen reader clicks without holding, and that lets one pilgrim through.
+pub fn click(event: PointerEvent, gate: Gate) {
+  // A finger only earns the right to make sound as it lifts.
+  performance.wake()
+  if event.click_count == 0 {
+    press(:key(gate), gate)
+    hands.release(:key(gate))
+  }
+}

@@ -1,0 +1,69 @@
+// What the player is doing: which gates they have open, and where they've set the dial.
+import ./dial
+import ./instrument { Touch }
+import ./tuning { Gate }
+
+// Two pilgrims a second.
+const walking = 12.0
+
+pub type Holder = key(Gate) | pointer(id: Int)
+
+var held = Map<Holder, Gate>()
+
+// While this is on, a press opens a gate until the next press, so that one finger can play a chord.
+pub var is_propping = false
+var propped = Set<Gate>()
+
+// A gate stays open until the instrument has noticed it, so that even the quickest tap is heard.
+var unheard = Set<Gate>()
+
+pub var setting = walking
+
+pub live open_gates = Gate.all.filter(gate => is_held(gate) or @propped.has(gate))
+
+pub live touch = Touch {
+  gates: Gate.all.filter(gate => @open_gates.has(gate) or @unheard.has(gate)),
+  pace: dial.pace(@setting),
+}
+
+fn is_held(gate: Gate) -> Bool { @held.any((_, other) => other == gate) }
+
+pub fn press(holder: Holder, gate: Gate) {
+  if @propped.has(gate) {
+    @propped.swap_remove(gate)
+    return
+  }
+
+  if @is_propping { @propped.add(gate) } else { @held[holder] = gate }
+  @unheard.add(gate)
+}
+
+pub fn release(holder: Holder) { @held.swap_remove(holder) }
+
+pub fn mark_heard(gates: [Gate]) {
+  for gate in gates { @unheard.swap_remove(gate) }
+}
+
+pub fn toggle_propping() {
+  @is_propping = not @is_propping
+  @propped = Set.of(@held.values())
+  @held = Map()
+}
+
+pub fn shut_gates() {
+  @held = Map()
+  @propped = Set()
+  @unheard = Set()
+}
+
+pub fn slide_to(height: F64) { @setting = dial.setting_at(height) }
+
+pub fn step(semitones: Int) { @setting = dial.stepped(@setting, semitones) }
+
+// A key that's let go in another window is never reported.
+task let_go_on_leaving {
+  loop {
+    await Window.wait_for(["blur"])
+    @held = Map()
+  }
+}

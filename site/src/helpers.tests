@@ -1,0 +1,23 @@
+import test_tabs { BrowserTab, css }
+import ./speakers { Speakers }
+
+// Without speakers the pilgrims follow the page's clock, which a test controls.
+pub data NoSpeakers {}
+
+pub NoSpeakers is Speakers {
+  fn are_available(self) -> Bool { false }
+}
+
+// How many are waiting, crossing and arrived.
+pub fn tally(tab: BrowserTab) -> List<Text> { tab.texts(css(".tally dd")) }
+
+// The letters of the keys that are lit, such as "AG".
+pub fn lit_keys(tab: BrowserTab) -> Text {
+  tab.texts(css(".key[aria-pressed=true] .letter")).join("")
+}
+
+pub fn rates(tab: BrowserTab) -> List<Text> { tab.texts(css(".key .rate")) }
+
+pub fn raise_octaves(tab: BrowserTab, octaves: Int) {
+  for _ in 0..octaves { tab.press("pageup") }
+}

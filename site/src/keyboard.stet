@@ -1,0 +1,57 @@
+// The keys, the tally and the buttons under the picture.
+import ./controls
+import ./hands
+import ./performance
+import ./tuning { Gate, rate_text }
+
+pub view Keyboard() {
+  <footer class="keyboard" on.keydown.space={event.stop_propagation()}>
+    <div class="keys" role="group" aria-label="Gates">
+      for gate in Gate.all { <Key gate={gate}/> }
+    </div>
+    <div class="bar">
+      <Tally/>
+      <div class="buttons">
+        <button
+          aria-pressed={hands.is_propping}
+          aria-keyshortcuts="Space"
+          on.click={hands.toggle_propping()}
+        >
+          "Prop open"
+        </button>
+      </div>
+    </div>
+    if performance.is_silent {
+      <p class="silent" role="status">
+        "This browser can't make sound here, so they cross in silence."
+      </p>
+    }
+  </footer>
+}
+
+view Key(gate: Gate) {
+  letter = gate.name.upper_ascii()
+
+  <button
+    class="key"
+    aria-label="Gate {letter}"
+    aria-pressed={hands.open_gates.has(gate)}
+    on.pointerdown={controls.pointer_down(event, gate)}
+    // Having this handler keeps the gate held while the pointer is dragged off the key.
+    on.pointermove={}
+    on.click={controls.click(event, gate)}
+    on.contextmenu.prevent={}
+  >
+    <span class="ratio">{gate.ratio}</span>
+    <span class="letter">{letter}</span>
+    <span class="rate">{rate_text(gate.rate(hands.touch.pace))}</span>
+  </button>
+}
+
+view Tally() {
+  <dl class="tally">
+    <div><dt>"Waiting"</dt><dd>{performance.latest.waiting.with_commas()}</dd></div>
+    <div><dt>"Crossing"</dt><dd>{performance.latest.crossing().with_commas()}</dd></div>
+    <div><dt>"Arrived"</dt><dd>{performance.latest.arrived.with_commas()}</dd></div>
+  </dl>
+}

@@ -1,0 +1,97 @@
+// Keeps the instrument running. The pilgrimage itself lives on the audio thread. At each frame the
+// page sends it the player's touch, and gets back a copy to show.
+import browser
+import runs
+import sound
+import ./hands
+import ./instrument { Instrument }
+import ./pilgrimage { Pilgrimage }
+import ./speakers { Output }
+import ./tuning { Gate, ticks_per_second }
+
+pub var latest = Pilgrimage()
+pub var has_begun = false
+pub var is_silent = false
+
+var output: Output? = none
+
+// A browser allows sound only after a click or a key press, and may suspend it later, so every
+// press calls this.
+pub fn wake() {
+  if not @has_begun { @output = speakers.open() }
+  @has_begun = true
+  resume()
+}
+
+action resume() {
+  overlap if running
+
+  if @output is some(output) and output.context.state != :running {
+    await output.context.resume() catch _ {}
+  }
+}
+
+task perform {
+  run while @has_begun
+
+  if @output is some(output) { await perform_aloud(output) }
+  @is_silent = true
+  await perform_silently()
+}
+
+// This returns only if the audio thread can't be started.
+fn perform_aloud(to: Output) {
+  arrived = @latest.arrived
+  var (node, instrument) = await sound.keep(
+    to.context,
+    () => Instrument(Pilgrimage(arrived: arrived)),
+    Instrument.fill,
+    channels: 2,
+  ) else return
+  node.connect(to.valley)
+  loop {
+    touch = hands.touch
+    show(await instrument.run((edit it) => {
+      it.play(touch)
+      it.pilgrimage
+    }))
+
+    await next_frame_or_change(touch.gates)
+  }
+}
+
+// With no audio thread, the page's own clock moves the pilgrims.
+fn perform_silently() {
+  var pilgrimage = @latest, ticks = 0
+  start = Clock.monotonic()
+  loop {
+    pilgrimage.direct(hands.touch.gates, hands.touch.pace)
+    await next_frame_or_change(pilgrimage.open_gates)
+    due = (Clock.monotonic() - start).ms() * ticks_per_second / 1000
+    if due == ticks { continue }
+    pilgrimage.pass(due - ticks)
+    ticks = due
+    show(pilgrimage)
+  }
+}
+
+// A key is passed on at once, since waiting for a frame would make the instrument feel slow.
+fn next_frame_or_change(gates: [Gate]) {
+  await runs.race(
+    () => { _ = await Window.next_frame() },
+    () => { await until hands.touch.gates != gates },
+  )
+}
+
+fn show(take pilgrimage: Pilgrimage) {
+  hands.mark_heard(pilgrimage.open_gates)
+  @latest = pilgrimage
+}
+
+// Pilgrims aren't spent while nobody is watching.
+task shut_gates_when_hidden {
+  loop {
+    await Window.wait_for(["visibilitychange"])
+    if not Window.is_visible() { hands.shut_gates() }
+  }
+}

@@ -1,0 +1,52 @@
+// The way from the instrument to the listener's ears.
+import browser
+import ./scatter { scatter }
+import ./timber { sample_rate }
+
+const echo_seconds = 2
+const echo_level = 0.3
+
+// The audio thread keeps real time, so page tests do without it by answering false here.
+pub port Speakers {
+  are_available() -> Bool
+}
+
+pub data BrowserSpeakers {}
+
+pub BrowserSpeakers is Speakers {
+  fn are_available(self) -> Bool { window.supports("AudioContext") }
+}
+
+// Whatever is connected to `valley` is heard, with its echo.
+pub data Output { context: AudioContext, valley: AudioNode }
+
+pub fn open() -> Output? {
+  if not Speakers.are_available() { return none }
+  context = AudioContext(sample_rate: sample_rate) catch _ { return none }
+  valley = GainNode(context)
+  echo = ConvolverNode(context, buffer: echo_of_one_knock())
+  distance = GainNode(context, gain: echo_level)
+  valley.connect(context.destination)
+  valley.connect(echo)
+  echo.connect(distance)
+  distance.connect(context.destination)
+  Output { context, valley }
+}
+
+// Countless small reflections, which get fainter and duller as they come from further away.
+fn echo_of_one_knock() -> AudioBuffer {
+  length = echo_seconds * sample_rate
+  buffer = AudioBuffer(length: length, number_of_channels: 2, sample_rate: sample_rate)
+  for channel in 0..2 {
+    var samples = List<F32>(), reflection = 0.0
+    for i in 0..length {
+      age = F64(i) / F64(length)
+      reflection += (0.4 - 0.35 * age) * (scatter(i, channel) - 0.5 - reflection)
+      samples.push(F32(reflection * min(age * 50.0, 1.0) * (-7.0 * age).exp()))
+    }
+
+    buffer.copy_to_channel(Float32Array(samples), channel)
+  }
+
+  buffer
+}
