@@ -62,7 +62,7 @@ fn perform_aloud(to: Output) {
 
 // With no audio thread, the page's own clock moves the pilgrims.
 fn perform_silently() {
-  var pilgrimage = @latest, ticks = 0
+  var pilgrimage = copy @latest, ticks = 0
   start = Clock.monotonic()
   loop {
     pilgrimage.direct(hands.touch.gates, hands.touch.pace)
@@ -71,7 +71,7 @@ fn perform_silently() {
     if due == ticks { continue }
     pilgrimage.pass(due - ticks)
     ticks = due
-    show(pilgrimage)
+    show(copy pilgrimage)
   }
 }
 

@@ -1,0 +1,54 @@
+// Just enough of the DevTools protocol to press keys in a real Chromium, in real time.
+import { spawn } from "node:child_process"
+import { once } from "node:events"
+import { mkdtempSync, rmSync } from "node:fs"
+import { tmpdir } from "node:os"
+import { join } from "node:path"
+
+export async function openTab() {
+  const profile = mkdtempSync(join(tmpdir(), "footsteps-"))
+  const flags = ["--headless", "--mute-audio", "--remote-debugging-pipe"]
+  flags.push("--disable-background-networking", `--user-data-dir=${profile}`)
+  if (process.env.STET_NO_BROWSER_SANDBOX) flags.push("--no-sandbox")
+  const browser = spawn(process.env.CHROME_PATH ?? "chromium", flags, {
+    stdio: ["ignore", "ignore", "ignore", "pipe", "pipe"],
+    timeout: 120_000,
+  })
+  const exited = once(browser, "close")
+
+  const replies = []
+  let unread = ""
+  browser.stdio[4].setEncoding("utf8").on("data", chunk => {
+    const messages = (unread + chunk).split("\0")
+    unread = messages.pop()
+    for (const message of messages.map(text => JSON.parse(text))) replies[message.id]?.(message)
+  })
+
+  async function call(method, params, sessionId) {
+    const id = replies.length
+    const answered = new Promise(resolve => replies.push(resolve))
+    browser.stdio[3].write(JSON.stringify({ id, method, params, sessionId }) + "\0")
+    const reply = await Promise.race([answered, exited])
+    if (!reply.result) throw new Error(`${method} failed: ${JSON.stringify(reply)}`)
+    return reply.result
+  }
+
+  const { targetId } = await call("Target.createTarget", { url: "about:blank" })
+  const { sessionId } = await call("Target.attachToTarget", { targetId, flatten: true })
+  const send = (method, params = {}) => call(method, params, sessionId)
+  await send("Page.enable")
+
+  return {
+    send,
+    key: (type, key, code = key) => send("Input.dispatchKeyEvent", { type, key, code }),
+    async evaluate(expression) {
+      const options = { expression, awaitPromise: true, returnByValue: true }
+      return (await send("Runtime.evaluate", options)).result.value
+    },
+    async close() {
+      browser.kill()
+      await exited
+      rmSync(profile, { recursive: true, force: true, maxRetries: 10 })
+    },
+  }
+}
