@@ -1,4 +1,5 @@
 // A Million Footsteps: an instrument whose every sound is a pilgrim stepping onto a bridge.
+import widgets/dialog
 import ./keyboard { Keyboard }
 import ./controls
 import ./speakers { BrowserSpeakers, Speakers }
@@ -17,5 +18,6 @@ view Page() {
   >
     <h1>"A Million Footsteps"</h1>
     <Keyboard/>
+    <dialog.ConfirmDialog/>
   </main>
 }

@@ -1,5 +1,5 @@
 import test_tabs { open_tab, wait }
-import ./helpers { NoSpeakers, lit_keys, raise_octaves, rates, tally }
+import ./helpers { NoSpeakers, lit_keys, open_with_arrived, raise_octaves, rates, tally }
 
 with test_tabs, Speakers = NoSpeakers {}
 
@@ -98,4 +98,38 @@ test "a browser with no sound says so" {
   tab = open_tab("/")
   tab.press("a")
   expect tab.is_visible("This browser can't make sound here, so they cross in silence.")
+}
+
+test "a reload loses nobody" {
+  tab = open_with_arrived(40)
+  tab.key_down("a")
+  wait(1200ms)
+  tab.key_up("a")
+  tab.reload()
+  expect tally(tab) == ["999,957", "0", "43"]
+}
+
+test "a saved count that's impossible is ignored" {
+  expect tally(open_with_arrived(each(-1, 1_000_001))) == ["1,000,000", "0", "0"]
+}
+
+test "beginning again asks first, and then calls everyone back" {
+  tab = open_with_arrived(500)
+  raise_octaves(tab, 1)
+  tab.press("space")
+  tab.press("a")
+  wait(100ms)
+  tab.click("Begin again")
+  wait(1s)
+  tab.click("Keep going")
+  expect tally(tab) == ["999,499", "1", "500"]
+
+  tab.click("Begin again")
+  tab.click("Call them back")
+  wait(100ms)
+  expect tally(tab) == ["1,000,000", "0", "0"]
+  expect rates(tab)[0] == "2" and tab.is_disabled("Begin again")
+  tab.press("a")
+  wait(1s)
+  expect tally(tab) == ["999,999", "1", "0"]
 }

@@ -1,4 +1,5 @@
 // What each key and each pointer does.
+import widgets/dialog
 import ./hands { Holder }
 import ./performance
 import ./tuning { Gate }
@@ -58,5 +59,20 @@ pub fn click(event: PointerEvent, gate: Gate) {
   if event.click_count == 0 {
     press(:key(gate), gate)
     hands.release(:key(gate))
+  }
+}
+
+pub action ask_to_begin_again() {
+  skip if running
+
+  hands.shut_gates()
+  detail = "Everyone goes back to the near bank, and the river turns gray."
+  if await dialog.confirm(
+    "Begin again?",
+    detail: detail,
+    accept: "Call them back",
+    decline: "Keep going",
+  ) {
+    performance.begin_again()
   }
 }

@@ -56,6 +56,12 @@ pub fn shut_gates() {
   @unheard = Set()
 }
 
+pub fn reset() {
+  shut_gates()
+  @is_propping = false
+  @setting = walking
+}
+
 pub fn slide_to(height: F64) { @setting = dial.setting_at(height) }
 
 pub fn step(semitones: Int) { @setting = dial.stepped(@setting, semitones) }

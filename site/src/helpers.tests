@@ -1,4 +1,4 @@
-import test_tabs { BrowserTab, css }
+import test_tabs { BrowserTab, css, open_blank_tab }
 import ./speakers { Speakers }
 
 // Without speakers the pilgrims follow the page's clock, which a test controls.
@@ -6,6 +6,14 @@ pub data NoSpeakers {}
 
 pub NoSpeakers is Speakers {
   fn are_available(self) -> Bool { false }
+}
+
+// Opens the page as it is after a reload, with this many across.
+pub fn open_with_arrived(arrived: Int) -> BrowserTab {
+  tab = open_blank_tab()
+  tab.store(:tab, "departed", "{arrived}")
+  tab.visit("/")
+  tab
 }
 
 // How many are waiting, crossing and arrived.

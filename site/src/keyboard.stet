@@ -2,6 +2,7 @@
 import ./controls
 import ./hands
 import ./performance
+import ./pilgrimage { everyone }
 import ./tuning { Gate, rate_text }
 
 pub view Keyboard() {
@@ -18,6 +19,12 @@ pub view Keyboard() {
           on.click={hands.toggle_propping()}
         >
           "Prop open"
+        </button>
+        <button
+          disabled={performance.latest.waiting == everyone}
+          on.click={controls.ask_to_begin_again()}
+        >
+          "Begin again"
         </button>
       </div>
     </div>

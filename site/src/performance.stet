@@ -5,11 +5,13 @@ import runs
 import sound
 import ./hands
 import ./instrument { Instrument }
-import ./pilgrimage { Pilgrimage }
+import ./pilgrimage { Headcount, Pilgrimage, everyone }
 import ./speakers { Output }
 import ./tuning { Gate, ticks_per_second }
 
-pub var latest = Pilgrimage()
+const saved_key = "departed"
+
+pub var latest = Pilgrimage(arrived: saved_count() else 0)
 pub var has_begun = false
 pub var is_silent = false
 
@@ -18,9 +20,16 @@ var output: Output? = none
 // A browser allows sound only after a click or a key press, and may suspend it later, so every
 // press calls this.
 pub fn wake() {
-  if not @has_begun { @output = speakers.open() }
+  if @output is none { @output = speakers.open() }
   @has_begun = true
   resume()
+}
+
+pub fn begin_again() {
+  hands.reset()
+  @has_begun = false
+  @is_silent = false
+  @latest = Pilgrimage()
 }
 
 action resume() {
@@ -86,6 +95,19 @@ fn next_frame_or_change(gates: [Gate]) {
 fn show(take pilgrimage: Pilgrimage) {
   hands.mark_heard(pilgrimage.open_gates)
   @latest = pilgrimage
+}
+
+// A reload keeps the count, and finds that those who were on the bridges have arrived. Each tab has
+// a million of its own.
+task save_count {
+  restart on @latest.waiting
+
+  _ = Storage.set(:tab, saved_key, "{everyone - @latest.waiting}")
+}
+
+fn saved_count() -> Headcount? {
+  text = try Storage.get(:tab, saved_key)
+  Headcount.of(try text.to_int())
 }
 
 // Pilgrims aren't spent while nobody is watching.
