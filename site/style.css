@@ -28,6 +28,8 @@ main {
   -webkit-tap-highlight-color: transparent;
 }
 
+.screen { position: relative; overflow: hidden; container-type: size; touch-action: none; }
+
 button {
   border: 1px solid var(--rule);
   background: transparent;

@@ -2,6 +2,7 @@
 import widgets/dialog
 import ./keyboard { Keyboard }
 import ./controls
+import ./picture { Picture }
 import ./speakers { BrowserSpeakers, Speakers }
 
 with Speakers = BrowserSpeakers {}
@@ -16,7 +17,9 @@ view Page() {
     on.pointerup={controls.pointer_up(event)}
     on.pointercancel={controls.pointer_up(event)}
   >
-    <h1>"A Million Footsteps"</h1>
+    <div class="screen">
+      <Picture/>
+    </div>
     <Keyboard/>
     <dialog.ConfirmDialog/>
   </main>

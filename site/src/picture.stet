@@ -1,0 +1,69 @@
+// The picture, which is a stack of canvases. Each is painted again only when what it shows changes.
+import browser
+import ./daylight { daylight, full_sun }
+import ./performance
+import ./scenery/landscape
+import ./scenery/pen { Pen }
+import ./scenery/stage { Stage }
+import ./scenery/water
+
+// A larger canvas than this costs frames, and looks no better.
+const most_pixels = 4_000_000.0
+
+var stage: Stage? = none
+
+live light = F64(daylight(performance.latest.arrived)) / F64(full_sun)
+
+pub view Picture() {
+  <div
+    class="picture"
+    role="img"
+    aria-label="Eight floating bridges cross a wide river, toward a hill with temples."
+    style.--gloom={1.0 - @light}
+    on.mount={ResizeObserver(_ => measure(element)).observe(element)}
+  >
+    <canvas id="landscape"></canvas>
+    <canvas id="river"></canvas>
+    <div class="film"></div>
+  </div>
+}
+
+fn measure(element: HTMLElement) {
+  (width, height) = (F64(element.client_width), F64(element.client_height))
+  if width < 1.0 or height < 1.0 { return }
+  sharpness = min(window.device_pixel_ratio, (most_pixels / (width * height)).sqrt())
+  @stage = Stage { width, height, sharpness }
+}
+
+// Wipes a canvas and fits it to the stage.
+fn fresh_pen(canvas: HTMLCanvasElement?, size: Stage) -> Pen? {
+  found = try canvas
+  found.width = (size.width * size.sharpness).round()
+  found.height = (size.height * size.sharpness).round()
+  pen = try found.get_context("2d")
+  pen.scale(size.sharpness, size.sharpness)
+  pen
+}
+
+task paint_landscape {
+  restart on @stage, @light
+
+  size = @stage else return
+  pen = fresh_pen(document.element("canvas#landscape"), size) else return
+  landscape.draw(pen, size, @light)
+}
+
+task paint_river {
+  restart on @stage
+
+  size = @stage else return
+  pen = fresh_pen(document.element("canvas#river"), size) else return
+  is_still = Window.matches_media("(prefers-reduced-motion: reduce)")
+  var seconds = 0.0
+  loop {
+    pen.clear_rect(0, 0, size.width, size.height)
+    water.draw_glints(pen, size, @light, seconds)
+    now = await Window.next_frame()
+    if not is_still { seconds = now / 1000.0 }
+  }
+}
