@@ -1,10 +1,10 @@
-import test_tabs { open_tab, wait }
+import test_tabs { wait }
 import ./helpers { NoSpeakers, lit_keys, open_with_arrived, raise_octaves, rates, tally }
 
 with test_tabs, Speakers = NoSpeakers {}
 
 test "a gate is open for as long as its key is held" {
-  tab = open_tab("/")
+  tab = open_with_arrived(0)
   expect tally(tab) == ["1,000,000", "0", "0"]
   tab.key_down("a")
   wait(1200ms)
@@ -21,7 +21,7 @@ test "a gate is open for as long as its key is held" {
 }
 
 test "the quickest tap lets one pilgrim through" {
-  tab = open_tab("/")
+  tab = open_with_arrived(0)
   tab.press("d")
   wait(100ms)
   tab.click("Gate F")
@@ -32,7 +32,7 @@ test "the quickest tap lets one pilgrim through" {
 }
 
 test "each key shows its rate, and high notes spend pilgrims at that rate" {
-  tab = open_tab("/")
+  tab = open_with_arrived(0)
   expect rates(tab) == ["2", "2.25", "2.50", "2.67", "3", "3.33", "3.75", "4"]
   raise_octaves(tab, 7)
   expect rates(tab) == ["256", "288", "320", "341.3", "384", "426.7", "480", "512"]
@@ -50,7 +50,7 @@ test "each key shows its rate, and high notes spend pilgrims at that rate" {
 }
 
 test "Space props open what's held, and then each press opens or shuts a gate" {
-  tab = open_tab("/")
+  tab = open_with_arrived(0)
   tab.key_down("a")
   tab.press("space")
   tab.key_up("a")
@@ -64,7 +64,7 @@ test "Space props open what's held, and then each press opens or shuts a gate" {
 }
 
 test "a gate that's held by a key and the pointer stays open until both let go" {
-  tab = open_tab("/")
+  tab = open_with_arrived(0)
   tab.key_down("a")
   tab.hover("Gate A")
   tab.pointer_down()
@@ -75,7 +75,7 @@ test "a gate that's held by a key and the pointer stays open until both let go" 
 }
 
 test "Escape or hiding the tab shuts the gates, and nobody more is spent" {
-  tab = open_tab("/")
+  tab = open_with_arrived(0)
   tab.click("Prop open")
   tab.press("a")
   wait(100ms)
@@ -88,14 +88,14 @@ test "Escape or hiding the tab shuts the gates, and nobody more is spent" {
 }
 
 test "the browser's own shortcuts open no gate" {
-  tab = open_tab("/")
+  tab = open_with_arrived(0)
   tab.press("ctrl+a")
   wait(100ms)
   expect tally(tab) == ["1,000,000", "0", "0"]
 }
 
 test "a browser with no sound says so" {
-  tab = open_tab("/")
+  tab = open_with_arrived(0)
   tab.press("a")
   expect tab.is_visible("This browser can't make sound here, so they cross in silence.")
 }

@@ -6,6 +6,9 @@
   overflow: hidden;
 }
 
+/* People and timber are painted in full color, which the gloom then drains. */
+.tinted { filter: grayscale(calc(var(--gloom) * var(--gloom))) brightness(calc(1 - 0.1 * var(--gloom))); }
+
 /* The old film's dark corners, grain and flicker all fade as the sun comes out. */
 .film {
   background: radial-gradient(ellipse at 50% 48%, transparent 50%, #000a 100%);

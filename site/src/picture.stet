@@ -1,14 +1,21 @@
 // The picture, which is a stack of canvases. Each is painted again only when what it shows changes.
 import browser
 import ./daylight { daylight, full_sun }
+import ./hands
 import ./performance
+import ./scenery/bridges { Span }
+import ./scenery/figures { paint_figures }
 import ./scenery/landscape
 import ./scenery/pen { Pen }
 import ./scenery/stage { Stage }
 import ./scenery/water
+import ./tuning { Gate }
 
 // A larger canvas than this costs frames, and looks no better.
 const most_pixels = 4_000_000.0
+
+const opening_ms = 50.0
+const shutting_ms = 220.0
 
 var stage: Stage? = none
 
@@ -23,7 +30,7 @@ pub view Picture() {
     on.mount={ResizeObserver(_ => measure(element)).observe(element)}
   >
     <canvas id="landscape"></canvas>
-    <canvas id="river"></canvas>
+    <canvas id="river" class="tinted"></canvas>
     <div class="film"></div>
   </div>
 }
@@ -59,11 +66,25 @@ task paint_river {
   size = @stage else return
   pen = fresh_pen(document.element("canvas#river"), size) else return
   is_still = Window.matches_media("(prefers-reduced-motion: reduce)")
-  var seconds = 0.0
+  figures = await paint_figures(size.stature() * size.sharpness)
+  var openings = List.filled(Gate.all.size, 0.0), now = 0.0, elapsed = 0.0
   loop {
+    seconds = if is_still { 0.0 } else { now / 1000.0 }
     pen.clear_rect(0, 0, size.width, size.height)
     water.draw_glints(pen, size, @light, seconds)
-    now = await Window.next_frame()
-    if not is_still { seconds = now / 1000.0 }
+    for i, gate in Gate.all {
+      swing = if hands.touch.gates.has(gate) {
+        elapsed / opening_ms
+      } else {
+        -elapsed / shutting_ms
+      }
+
+      openings[i] = (openings[i] + swing).clamp(0.0, 1.0)
+      span = Span { stage: size, gate, seconds, opening: openings[i] }
+      span.draw(pen, performance.latest.bridge(gate), figures)
+    }
+
+    elapsed = await Window.next_frame() - now
+    now += elapsed
   }
 }

@@ -1,5 +1,5 @@
-import test_tabs { TestColor, css, wait }
-import ./helpers { NoSpeakers, open_with_arrived }
+import test_tabs { BrowserTab, TestColor, css, wait }
+import ./helpers { NoSpeakers, open_with_arrived, raise_octaves }
 import ./speakers { Speakers }
 
 with test_tabs, Speakers = NoSpeakers {}
@@ -17,4 +17,29 @@ test "the river begins gray, and brightens as the far bank fills" {
   expect first.r == first.g == first.b
   expect first.g + 20 < middle.g and middle.g + 20 < last.g
   expect last.b > last.r + 60
+}
+
+fn stage_of(tab: BrowserTab) -> Stage {
+  box = tab.bounding_box(css(".picture"))
+  Stage { width: box.width, height: box.height }
+}
+
+// Looks along a row of pixels for a sunlit robe, which is much redder than a plank or a head.
+fn shows_walkers(tab: BrowserTab, gate: Gate, progress: F64) -> Bool {
+  spot = stage_of(tab).on_bridge(gate, progress)
+  List
+    .filled_by(17, i => F64(i - 8))
+    .any(aside => tab.color_at(css("#river"), spot.x + aside, spot.y).r > 160)
+}
+
+test "a note is a crowd that moves along its own bridge" {
+  tab = open_with_arrived(0)
+  raise_octaves(tab, 7)
+  tab.key_down("d")
+  wait(600ms)
+  expect Gate.all.filter(gate => shows_walkers(tab, gate, 0.2)) == [Gate.d]
+  expect not shows_walkers(tab, :d, 0.6)
+  tab.key_up("d")
+  wait(600ms)
+  expect shows_walkers(tab, :d, 0.6) and not shows_walkers(tab, :d, 0.2)
 }
