@@ -8,12 +8,13 @@ pub NoSpeakers is Speakers {
   fn are_available(self) -> Bool { false }
 }
 
-// Opens the page as it is after a reload, with this many across. It has few frames, since
-// they're slow to draw.
+// Opens the page as it is after a reload, with this many across. It has few frames and no film
+// grain, since a test has no GPU to draw them.
 pub fn open_with_arrived(arrived: Int) -> BrowserTab {
   tab = open_blank_tab()
   tab.store(:tab, "departed", "{arrived}")
   tab.set_frame_rate(10)
+  tab.set_reduced_motion(true)
   tab.visit("/")
   tab
 }

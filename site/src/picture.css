@@ -1,4 +1,4 @@
-.picture, canvas, .film {
+.picture, canvas, .tinted, .film {
   position: absolute;
   inset: 0;
   width: 100%;
@@ -7,11 +7,11 @@
 }
 
 /* People and timber are painted in full color, which the gloom then drains. */
-.tinted { filter: grayscale(calc(var(--gloom) * var(--gloom))) brightness(calc(1 - 0.1 * var(--gloom))); }
+.tinted { filter: grayscale(calc(0.9 * var(--gloom) * var(--gloom))); }
 
 /* The old film's dark corners, grain and flicker all fade as the sun comes out. */
 .film {
-  background: radial-gradient(ellipse at 50% 48%, transparent 50%, #000a 100%);
+  background: radial-gradient(ellipse at 50% 48%, transparent 50%, #0009 100%);
   opacity: var(--gloom);
 }
 

@@ -4,6 +4,7 @@ import ./daylight { daylight, full_sun }
 import ./hands
 import ./performance
 import ./scenery/bridges { Span }
+import ./scenery/crowds
 import ./scenery/figures { paint_figures }
 import ./scenery/landscape
 import ./scenery/pen { Pen }
@@ -30,7 +31,11 @@ pub view Picture() {
     on.mount={ResizeObserver(_ => measure(element)).observe(element)}
   >
     <canvas id="landscape"></canvas>
-    <canvas id="river" class="tinted"></canvas>
+    <div class="tinted">
+      <canvas id="far-bank"></canvas>
+      <canvas id="river"></canvas>
+      <canvas id="near-bank"></canvas>
+    </div>
     <div class="film"></div>
   </div>
 }
@@ -72,6 +77,7 @@ task paint_river {
     seconds = if is_still { 0.0 } else { now / 1000.0 }
     pen.clear_rect(0, 0, size.width, size.height)
     water.draw_glints(pen, size, @light, seconds)
+    is_finale = performance.latest.waiting == 0
     for i, gate in Gate.all {
       swing = if hands.touch.gates.has(gate) {
         elapsed / opening_ms
@@ -80,11 +86,44 @@ task paint_river {
       }
 
       openings[i] = (openings[i] + swing).clamp(0.0, 1.0)
-      span = Span { stage: size, gate, seconds, opening: openings[i] }
+      span = Span { stage: size, gate, seconds, opening: openings[i], is_finale }
       span.draw(pen, performance.latest.bridge(gate), figures)
     }
 
     elapsed = await Window.next_frame() - now
     now += elapsed
+  }
+}
+
+task paint_far_bank {
+  restart on @stage
+
+  size = @stage else return
+  pen = fresh_pen(document.element("canvas#far-bank"), size) else return
+  var drawn = 0
+  loop {
+    specks = crowds.specks_for(performance.latest.arrived)
+    if specks < drawn {
+      pen.clear_rect(0, 0, size.width, size.height)
+      drawn = 0
+    }
+
+    crowds.draw_arrived(pen, size, drawn, specks)
+    drawn = specks
+    await until crowds.specks_for(performance.latest.arrived) != specks
+  }
+}
+
+task paint_near_bank {
+  restart on @stage
+
+  size = @stage else return
+  pen = fresh_pen(document.element("canvas#near-bank"), size) else return
+  figures = await paint_figures(1.7 * size.stature() * size.sharpness)
+  loop {
+    waiting = performance.latest.waiting
+    pen.clear_rect(0, 0, size.width, size.height)
+    crowds.draw_waiting(pen, size, performance.latest, figures)
+    await until performance.latest.waiting != waiting
   }
 }

@@ -43,3 +43,33 @@ test "a note is a crowd that moves along its own bridge" {
   wait(600ms)
   expect shows_walkers(tab, :d, 0.6) and not shows_walkers(tab, :d, 0.2)
 }
+
+// Whether anyone is drawn in the middle of a row, at this share of the picture's height.
+fn is_crowded(tab: BrowserTab, canvas: Str, down: F64) -> Bool {
+  y = down * stage_of(tab).height
+  List.filled_by(12, i => F64(600 + 7 * i)).any(x => tab.color_at(css(canvas), x, y).a > 0)
+}
+
+test "the near bank empties from the back, as the far bank fills from the shore" {
+  (arrived, expected) = each(
+    (0, [false, false, true, true]),
+    (400_000, [false, true, true, true]),
+    (850_000, [true, true, true, false]),
+    (1_000_000, [true, true, false, false]),
+  )
+
+  tab = open_with_arrived(arrived)
+  wait(100ms)
+  (hilltop, shore) = (is_crowded(tab, "#far-bank", 0.395), is_crowded(tab, "#far-bank", 0.47))
+  (front, back) = (is_crowded(tab, "#near-bank", 0.895), is_crowded(tab, "#near-bank", 0.94))
+  expect [hilltop, shore, front, back] == expected
+}
+
+test "beginning again clears the far bank" {
+  tab = open_with_arrived(900_000)
+  if each(true, false) { tab.press("a") }
+  tab.click("Begin again")
+  tab.click("Call them back")
+  wait(100ms)
+  expect not is_crowded(tab, "#far-bank", 0.47) and is_crowded(tab, "#near-bank", 0.98)
+}

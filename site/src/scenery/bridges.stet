@@ -3,7 +3,7 @@ import browser
 import math { tau }
 import ../bridge { Bridge, Place, length }
 import ../tuning { Gate }
-import ./figures { Figures, Pose }
+import ./figures { Figures, Pose, person }
 import ./pen { Pen, fill_glow, fill_oval, fill_polygon }
 import ./stage { Spot, Stage }
 
@@ -16,8 +16,9 @@ const files = [-0.15, 0.45, -0.75, 0.15, -0.45, 0.75]
 // The ring from a footfall has faded by the time that its pilgrim is this far across.
 const ripple_progress = 0.07
 
-// One bridge as it looks in one frame. `opening` goes from 0 to 1 as the gate swings open.
-pub data Span { stage: Stage, gate: Gate, seconds: F64, opening: F64 }
+// One bridge as it looks in one frame. `opening` goes from 0 to 1 as the gate swings open. In the
+// finale, anyone who is on it is the last pilgrim.
+pub data Span { stage: Stage, gate: Gate, seconds: F64, opening: F64, is_finale: Bool }
 
 pub fn Span.draw(self, pen: Pen, bridge: Bridge, figures: Figures) {
   @draw_ripples(pen, bridge)
@@ -116,12 +117,16 @@ fn Span.draw_rope(self, pen: Pen, side: F64) {
 fn Span.draw_walkers(self, pen: Pen, bridge: Bridge, figures: Figures) {
   (half_width, stature) = (@half_width(), @stage.stature())
   for i, place in bridge.walkers {
-    number = bridge.boarded - bridge.walkers.size + i
+    turn = bridge.boarded - bridge.walkers.size + i
     spot = @at(progress_of(place))
-    x = spot.x + files[number % files.size] * half_width * spot.scale
+    x = spot.x + files[turn % files.size] * half_width * spot.scale
     stride = (progress_of(place) * 22.0).floor_mod(1.0)
     pose = if stride < 0.5 { Pose.left_foot } else { Pose.right_foot }
-    figures.draw(pen, number * Gate.all.size + Int(@gate), pose, x, spot.y, stature * spot.scale)
+    if @is_finale {
+      figures.draw_last(pen, pose, spot.x, spot.y, stature * spot.scale)
+    } else {
+      figures.draw(pen, person(@gate, turn), pose, x, spot.y, stature * spot.scale)
+    }
   }
 }
 

@@ -3,7 +3,8 @@
 import browser
 import math { pi }
 import ../scatter { scatter }
-import ./pen { Pen, fill_oval }
+import ../tuning { Gate }
+import ./pen { Pen, fill_glow, fill_oval }
 
 pub const robes: List<Text> = [
   "#f7f0e0", "#f59a23", "#efe4cc", "#e2572b", "#f8c73e", "#fffaf0", "#c93352", "#f07f2e", "#3d7fb5",
@@ -13,6 +14,7 @@ pub const robes: List<Text> = [
 const kinds = 33
 const cell_width = 64.0
 const cell_height = 128.0
+const person_in_red = 22
 const dark = "#2d201a"
 
 pub type Pose = standing | left_foot | right_foot
@@ -40,14 +42,26 @@ pub fn paint_figures(pixels_tall: F64) -> Figures {
   Figures { sheet: await window.create_image_bitmap(sheet), zoom }
 }
 
-// Draws a pilgrim with their feet at `x` and `y`. The same number always gives the same person.
-pub fn Figures.draw(self, pen: Pen, number: Int, pose: Pose, x: F64, y: F64, stature: F64) {
+// Tells pilgrims apart by their gate and their turn at it, so that each looks the same in the queue
+// and on the bridge.
+pub fn person(gate: Gate, turn: Int) -> Int { turn * Gate.all.size + Int(gate) }
+
+// Draws a pilgrim with their feet at `x` and `y`.
+pub fn Figures.draw(self, pen: Pen, who: Int, pose: Pose, x: F64, y: F64, stature: F64) {
   (across, down) = (cell_width * @zoom, cell_height * @zoom)
-  (column, row) = ((scatter(number, 20) * F64(kinds)).floor(), F64(Int(pose)))
-  height = stature * (0.9 + 0.2 * scatter(number, 21))
+  (column, row) = ((scatter(who, 20) * F64(kinds)).floor(), F64(Int(pose)))
+  height = stature * (0.9 + 0.2 * scatter(who, 21))
   width = height * cell_width / cell_height
   (left, top) = (x - width / 2.0, y - 0.93 * height)
   pen.draw_image(@sheet, column * across, row * down, across, down, left, top, width, height)
+}
+
+// The sun picks out the last pilgrim.
+pub fn Figures.draw_last(self, pen: Pen, pose: Pose, x: F64, y: F64, stature: F64) {
+  center = (x, y - 0.5 * stature)
+  radius = 2.0 * stature
+  fill_glow(pen, center, (radius, radius), "rgb(255 250 220 / 0.9)", "rgb(255 225 150 / 0)")
+  @draw(pen, person_in_red, pose, x, y, 1.25 * stature)
 }
 
 fn paint_body(pen: Pen, kind: Int, pose: Pose) {

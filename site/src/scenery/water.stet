@@ -17,7 +17,7 @@ pub fn draw_glints(pen: Pen, stage: Stage, light: F64, seconds: F64) {
     y = stage.far_shore() + (0.01 + 0.93 * nearness) * (stage.near_shore() - stage.far_shore())
     twinkle = (seconds * (0.6 + 1.6 * scatter(glint, 13)) + F64(glint)).sin().powi(2)
     under_sun = max(1.0 - (x - sun_x).abs() / (0.16 * stage.width), 0.0)
-    pen.global_alpha = twinkle * (0.24 + under_sun * (0.3 + 0.45 * light))
+    pen.global_alpha = twinkle * (0.36 + under_sun * (0.3 + 0.34 * light))
     pen.fill_rect(x, y, length, 1.7 * size)
   }
 
