@@ -28,7 +28,7 @@ main {
   -webkit-tap-highlight-color: transparent;
 }
 
-.screen { position: relative; overflow: hidden; container-type: size; touch-action: none; }
+.screen { position: relative; overflow: hidden; container-type: size; cursor: ns-resize; touch-action: none; }
 
 button {
   border: 1px solid var(--rule);

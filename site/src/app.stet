@@ -1,9 +1,11 @@
 // A Million Footsteps: an instrument whose every sound is a pilgrim stepping onto a bridge.
 import widgets/dialog
+import ./gauge { Gauge }
 import ./keyboard { Keyboard }
 import ./controls
 import ./picture { Picture }
 import ./speakers { BrowserSpeakers, Speakers }
+import ./subtitle { Subtitle }
 
 with Speakers = BrowserSpeakers {}
 
@@ -14,11 +16,14 @@ view Page() {
     tabindex="-1"
     on.keydown={controls.key_down(event)}
     on.keyup={controls.key_up(event)}
+    on.pointermove={controls.slide(event)}
     on.pointerup={controls.pointer_up(event)}
     on.pointercancel={controls.pointer_up(event)}
   >
-    <div class="screen">
+    <div class="screen" on.pointerdown={controls.press_picture(event)} on.pointermove={}>
       <Picture/>
+      <Gauge/>
+      <Subtitle/>
     </div>
     <Keyboard/>
     <dialog.ConfirmDialog/>

@@ -1,7 +1,9 @@
 // What each key and each pointer does.
+import page
 import widgets/dialog
 import ./hands { Holder }
 import ./performance
+import ./scenery/stage { Stage }
 import ./tuning { Gate }
 
 fn press(holder: Holder, gate: Gate) {
@@ -48,6 +50,27 @@ pub fn key_up(event: KeyEvent) {
 
 pub fn pointer_down(event: PointerEvent, gate: Gate) {
   if event.button == 0 { press(:pointer(event.id), gate) }
+}
+
+// The pointer sets the pace wherever it is on the picture. Below that it leaves the pace alone, so
+// that fingers can play a tune on the keys.
+pub fn slide(event: PointerEvent) {
+  screen = page.rect(".screen") else return
+  gauge = page.rect("#gauge") else return
+  if performance.has_begun and event.client_y < screen.y + screen.height {
+    hands.slide_to(1.0 - (event.client_y - gauge.y) / gauge.height)
+  }
+}
+
+// A press on the picture holds the nearest bridge's gate, unless it has come to bend a note that's
+// already sounding.
+pub fn press_picture(event: PointerEvent) {
+  if not performance.has_begun { return }
+  slide(event)
+  if hands.open_gates.is_empty() {
+    stage = Stage { width: event.width, height: event.height }
+    pointer_down(event, stage.nearest_gate(event.x, event.y))
+  }
 }
 
 pub fn pointer_up(event: PointerEvent) { hands.release(:pointer(event.id)) }

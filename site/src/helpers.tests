@@ -29,6 +29,14 @@ pub fn lit_keys(tab: BrowserTab) -> Text {
 
 pub fn rates(tab: BrowserTab) -> List<Text> { tab.texts(css(".key .rate")) }
 
+// How far down the picture the gauge marks this many octaves above one a second.
+pub fn height_of_octave(tab: BrowserTab, octave: Int) -> F64 {
+  mark = tab.bounding_boxes(css(".octave"))[octave]
+  mark.y + mark.height / 2.0
+}
+
+pub fn subtitle(tab: BrowserTab) -> List<Text> { tab.texts(css(".subtitle p")) }
+
 pub fn raise_octaves(tab: BrowserTab, octaves: Int) {
   for _ in 0..octaves { tab.press("pageup") }
 }

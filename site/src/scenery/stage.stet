@@ -43,3 +43,12 @@ pub fn Stage.on_bridge(self, gate: Gate, progress: F64) -> Spot {
     scale,
   }
 }
+
+// The gate of the bridge that passes nearest to a point, going straight across the picture.
+pub fn Stage.nearest_gate(self, x: F64, y: F64) -> Gate {
+  up = ((@near_shore() - y) / (@near_shore() - @far_shore())).clamp(0.0, 1.0)
+  Gate.all.min_by(gate => {
+    (near, far) = (@on_bridge(gate, 0.0).x, @on_bridge(gate, 1.0).x)
+    (near + up * (far - near) - x).abs()
+  }) else panic("there are gates")
+}

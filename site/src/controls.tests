@@ -1,0 +1,61 @@
+import test_tabs { css }
+import ./helpers { NoSpeakers, height_of_octave, lit_keys, open_with_arrived, rates, subtitle }
+import ./speakers { Speakers }
+
+with test_tabs, Speakers = NoSpeakers {}
+
+test "sliding up turns two against three into a fifth, and sliding down turns it back" {
+  tab = open_with_arrived(0)
+  tab.key_down("a")
+  tab.key_down("g")
+  expect subtitle(tab)
+    == ["2 against 3: footsteps", "Slide upward, and it becomes a perfect fifth."]
+
+  tab.point_at(css(".screen"), 100.0, height_of_octave(tab, 8))
+  expect subtitle(tab)[0] == "2 against 3: a perfect fifth"
+  expect rates(tab)[0] == "256" and rates(tab)[4] == "384"
+  expect (tab.bounding_box(css(".needle")).y - height_of_octave(tab, 8)).abs() < 2.0
+
+  tab.point_at(css(".screen"), 100.0, height_of_octave(tab, 3))
+  expect subtitle(tab)[0] == "2 against 3: a patter"
+  expect tab.attribute(css("#gauge"), "aria-valuetext") == "8 a second at the first gate"
+}
+
+test "a key can be dragged up into the picture, and is let go there" {
+  tab = open_with_arrived(0)
+  tab.press("a")
+  tab.hover("Gate K")
+  tab.pointer_down()
+  tab.point_at(css(".screen"), 100.0, height_of_octave(tab, 4))
+  expect lit_keys(tab) == "K" and subtitle(tab)[0] == "32 a second: a hum"
+  tab.pointer_up()
+  expect lit_keys(tab) == ""
+}
+
+test "pressing on the far end of a bridge opens that bridge's gate" {
+  tab = open_with_arrived(0)
+  tab.press("a")
+  tab.point_at(css(".screen"), 410.0, 340.0)
+  tab.pointer_down()
+  expect lit_keys(tab) == "S"
+  tab.point_at(css(".screen"), 2.0, 2.0)
+  expect rates(tab)[0] == "512"
+  tab.pointer_up()
+  expect lit_keys(tab) == ""
+}
+
+test "two fingers hold a chord while a third slides, until the touch is interrupted" {
+  tab = open_with_arrived(0)
+  tab.resize(390, 800)
+  tab.press("a")
+  tab.finger_down("Gate A", 20.0, 20.0, finger: 1)
+  tab.finger_down("Gate D", 20.0, 20.0, finger: 2)
+  tab.finger_down(css(".screen"), 300.0, 500.0, finger: 3)
+  tab.finger_move(css(".screen"), 300.0, height_of_octave(tab, 7), finger: 3)
+  tab.finger_move("Gate A", 20.0, 40.0, finger: 1)
+  expect lit_keys(tab) == "AD" and rates(tab)[0] == "128"
+  tab.finger_up(finger: 2)
+  expect lit_keys(tab) == "A"
+  tab.cancel_touch()
+  expect lit_keys(tab) == ""
+}

@@ -1,0 +1,31 @@
+// The scale up the side of the picture, which shows where the dial is set.
+import ./dial
+import ./hands
+import ./harmony { Register }
+import ./tuning { Gate, rate_text }
+
+pub view Gauge() {
+  <div
+    id="gauge"
+    role="slider"
+    tabindex="0"
+    aria-label="Pace"
+    aria-orientation="vertical"
+    aria-valuemin="0"
+    aria-valuemax={dial.top}
+    aria-valuenow={hands.setting.round()}
+    aria-valuetext="{rate_text(Gate.a.rate(hands.touch.pace))} a second at the first gate"
+  >
+    for octave in 0..=dial.octaves {
+      <span class="octave" style.bottom="{percent(12.0 * F64(octave))}%">"{1 << octave}"</span>
+    }
+    for register in Register.all {
+      <span class="register" style.bottom="{percent(12.0 * F64(register.from).log2() + 3.0)}%">
+        {register.label}
+      </span>
+    }
+    <span class="needle" style.bottom="{percent(hands.setting)}%"></span>
+  </div>
+}
+
+fn percent(setting: F64) -> F64 { 100.0 * setting / dial.top }

@@ -1,0 +1,16 @@
+.subtitle {
+  position: absolute;
+  inset: auto 0 0.6rem;
+  width: fit-content;
+  max-width: calc(100% - 4rem);
+  margin-inline: auto;
+  padding: 0.4rem 1.2rem 0.5rem;
+  background: #0e0d0cd9;
+  font-variant-numeric: lining-nums tabular-nums;
+  text-align: center;
+}
+
+p { margin: 0; line-height: 1.25; text-wrap: balance; }
+
+.headline { font-size: clamp(0.95rem, 3.1cqmin, 1.6rem); }
+.hint { color: #d0c7b4; font-size: clamp(0.8rem, 2.2cqmin, 1.15rem); font-style: italic; }
