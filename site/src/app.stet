@@ -2,6 +2,7 @@
 import widgets/dialog
 import ./gauge { Gauge }
 import ./keyboard { Keyboard }
+import ./cards { TitleCards }
 import ./controls
 import ./picture { Picture }
 import ./speakers { BrowserSpeakers, Speakers }
@@ -23,6 +24,7 @@ view Page() {
     <div class="screen" on.pointerdown={controls.press_picture(event)} on.pointermove={}>
       <Picture/>
       <Gauge/>
+      <TitleCards/>
       <Subtitle/>
     </div>
     <Keyboard/>

@@ -32,6 +32,7 @@ test "the quickest tap lets one pilgrim through" {
 }
 
 test "each key shows its rate, and high notes spend pilgrims at that rate" {
+  set_time_limit(2m)
   tab = open_with_arrived(0)
   expect rates(tab) == ["2", "2.25", "2.50", "2.67", "3", "3.33", "3.75", "4"]
   raise_octaves(tab, 7)

@@ -6,6 +6,11 @@ import ./performance
 import ./scenery/stage { Stage }
 import ./tuning { Gate }
 
+pub fn begin() {
+  performance.wake()
+  Window.focus("instrument")
+}
+
 fn press(holder: Holder, gate: Gate) {
   performance.wake()
   hands.press(holder, gate)
@@ -30,6 +35,7 @@ pub fn key_down(event: KeyEvent) {
       "ArrowDown" => hands.step(-1)
       "PageUp" => hands.step(12)
       "PageDown" => hands.step(-12)
+      " " if page.exists("button:focus:not(.key)") => return
       " " => if not event.repeat { hands.toggle_propping() }
       "Escape" => hands.shut_gates()
       else => return
@@ -77,7 +83,7 @@ pub fn pointer_up(event: PointerEvent) { hands.release(:pointer(event.id)) }
 
 // Enter or a screen reader clicks without holding, and that lets one pilgrim through.
 pub fn click(event: PointerEvent, gate: Gate) {
-  // A finger only earns the right to make sound as it lifts.
+  // If the sound has been suspended, a finger can only resume it as it lifts.
   performance.wake()
   if event.click_count == 0 {
     press(:key(gate), gate)

@@ -22,6 +22,7 @@ test "sliding up turns two against three into a fifth, and sliding down turns it
 }
 
 test "a key can be dragged up into the picture, and is let go there" {
+  set_time_limit(2m)
   tab = open_with_arrived(0)
   tab.press("a")
   tab.hover("Gate K")

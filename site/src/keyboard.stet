@@ -6,7 +6,7 @@ import ./pilgrimage { everyone }
 import ./tuning { Gate, rate_text }
 
 pub view Keyboard() {
-  <footer class="keyboard" on.keydown.space={event.stop_propagation()}>
+  <footer class="keyboard">
     <div class="keys" role="group" aria-label="Gates">
       for gate in Gate.all { <Key gate={gate}/> }
     </div>
@@ -43,6 +43,8 @@ view Key(gate: Gate) {
     class="key"
     aria-label="Gate {letter}"
     aria-pressed={hands.open_gates.has(gate)}
+    // A finger that's still down can't start a page's sound, so it has to tap Begin first.
+    disabled={not performance.has_begun}
     on.pointerdown={controls.pointer_down(event, gate)}
     // Having this handler keeps the gate held while the pointer is dragged off the key.
     on.pointermove={}

@@ -110,6 +110,13 @@ fn saved_count() -> Headcount? {
   Headcount.of(try text.to_int())
 }
 
+// The last footfall takes a press of its own.
+task shut_gates_before_the_last {
+  run while @latest.waiting == 1
+
+  hands.shut_gates()
+}
+
 // Pilgrims aren't spent while nobody is watching.
 task shut_gates_when_hidden {
   loop {

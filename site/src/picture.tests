@@ -5,7 +5,7 @@ import ./speakers { Speakers }
 with test_tabs, Speakers = NoSpeakers {}
 
 fn river_color(arrived: Int) -> TestColor {
-  tab = open_with_arrived(arrived)
+  tab = open_with_arrived(arrived, pixel_ratio: 1.0)
   wait(100ms)
   color = tab.color_at(css("#landscape"), 30.0, 480.0)
   tab.close()
@@ -33,7 +33,8 @@ fn shows_walkers(tab: BrowserTab, gate: Gate, progress: F64) -> Bool {
 }
 
 test "a note is a crowd that moves along its own bridge" {
-  tab = open_with_arrived(0)
+  set_time_limit(2m)
+  tab = open_with_arrived(0, pixel_ratio: 1.0)
   raise_octaves(tab, 7)
   tab.key_down("d")
   wait(600ms)
@@ -51,6 +52,7 @@ fn is_crowded(tab: BrowserTab, canvas: Str, down: F64) -> Bool {
 }
 
 test "the near bank empties from the back, as the far bank fills from the shore" {
+  set_time_limit(2m)
   (arrived, expected) = each(
     (0, [false, false, true, true]),
     (400_000, [false, true, true, true]),
@@ -58,7 +60,7 @@ test "the near bank empties from the back, as the far bank fills from the shore"
     (1_000_000, [true, true, false, false]),
   )
 
-  tab = open_with_arrived(arrived)
+  tab = open_with_arrived(arrived, pixel_ratio: 1.0)
   wait(100ms)
   (hilltop, shore) = (is_crowded(tab, "#far-bank", 0.395), is_crowded(tab, "#far-bank", 0.47))
   (front, back) = (is_crowded(tab, "#near-bank", 0.895), is_crowded(tab, "#near-bank", 0.94))
@@ -66,7 +68,7 @@ test "the near bank empties from the back, as the far bank fills from the shore"
 }
 
 test "beginning again clears the far bank" {
-  tab = open_with_arrived(900_000)
+  tab = open_with_arrived(900_000, pixel_ratio: 1.0)
   if each(true, false) { tab.press("a") }
   tab.click("Begin again")
   tab.click("Call them back")

@@ -14,3 +14,7 @@ p { margin: 0; line-height: 1.25; text-wrap: balance; }
 
 .headline { font-size: clamp(0.95rem, 3.1cqmin, 1.6rem); }
 .hint { color: #d0c7b4; font-size: clamp(0.8rem, 2.2cqmin, 1.15rem); font-style: italic; }
+
+.invitation { bottom: 6cqh; padding: 0.9rem 1.2rem 0.7rem; cursor: default; }
+.choices { display: flex; gap: 0.6rem; margin-bottom: 0.6rem; }
+.choices button { flex: 1; min-height: 2.7rem; font-size: 1.1rem; }

@@ -1,14 +1,44 @@
 // The lines at the foot of the picture, which say what's sounding and what to try next.
+import ./controls
 import ./hands
 import ./harmony { describe }
 import ./performance
 
+// After this many have crossed, the player is taken to know how to open a gate.
+const practiced = 5000
+
 pub view Subtitle() {
-  if performance.latest.waiting > 1
-      and describe(hands.open_gates, hands.touch.pace) is some(sound) {
-    <div class="subtitle">
-      <p class="headline">{sound.headline}</p>
-      <p class="hint">{sound.hint}</p>
-    </div>
+  if performance.latest.waiting == 0 { return }
+
+  if not performance.has_begun {
+    <Invitation/>
+  } else if performance.latest.waiting > 1 {
+    if describe(hands.open_gates, hands.touch.pace) is some(sound) {
+      <Lines headline={sound.headline} hint={sound.hint}/>
+    } else if performance.latest.arrived < practiced {
+      <Lines
+        headline="Hold a key to open its gate."
+        hint="Try A and G together, and slide slowly up the picture."
+      />
+    }
   }
+}
+
+view Lines(headline: Str, hint: Str) {
+  <div class="subtitle">
+    <p class="headline">{headline}</p>
+    <p class="hint">{hint}</p>
+  </div>
+}
+
+// This is low in the picture, so that the pointer starts out at a walking pace.
+view Invitation() {
+  <div class="subtitle invitation">
+    <div class="choices">
+      <button class="primary" on.click={controls.begin()}>
+        if performance.latest.arrived == 0 { "Begin" } else { "Go on" }
+      </button>
+    </div>
+    <p class="hint">"Turn your sound on. The keys from A to K open the gates."</p>
+  </div>
 }

@@ -1,0 +1,56 @@
+.cards {
+  position: absolute;
+  inset: 4cqh 2rem auto;
+  display: grid;
+  justify-content: center;
+  font-size: clamp(0.8rem, 2.4cqmin, 1.4rem);
+  pointer-events: none;
+}
+
+.title-card {
+  position: relative;
+  padding: 1.45em min(3.2em, 6cqw) 1.55em;
+  background: #0e0d0ce6;
+  text-align: center;
+  animation: appear 0.9s both;
+}
+
+.title-card::before {
+  content: "";
+  position: absolute;
+  inset: 0.45em;
+  border: 3px double var(--faded);
+}
+
+.title-card::after {
+  content: "";
+  position: absolute;
+  inset: auto auto calc(0.2em + 1px) calc(50% - 0.25em);
+  width: 0.5em;
+  height: 0.5em;
+  background: var(--ivory);
+  rotate: 45deg;
+}
+
+.opening { padding-block: 1.8em 2em; }
+.passing { animation: pass 7s both; }
+
+h1, h2, p { margin: 0; font-weight: normal; line-height: 1.35; text-wrap: balance; }
+
+h1 {
+  margin-bottom: 0.35em;
+  font-size: 2.3em;
+  letter-spacing: 0.1em;
+  line-height: 1.15;
+  text-transform: uppercase;
+}
+
+h2 { font-size: 1.5em; letter-spacing: 0.03em; }
+p { color: #d0c7b4; font-size: 1.05em; font-style: italic; }
+
+@keyframes appear { from { opacity: 0; } }
+
+@keyframes pass {
+  from, to { opacity: 0; }
+  12%, 80% { opacity: 1; }
+}
