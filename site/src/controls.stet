@@ -73,7 +73,7 @@ pub fn slide(event: PointerEvent) {
 pub fn press_picture(event: PointerEvent) {
   if not performance.has_begun { return }
   slide(event)
-  if hands.open_gates.is_empty() {
+  if hands.open_gates.is_empty() or hands.is_guided {
     stage = Stage { width: event.width, height: event.height }
     pointer_down(event, stage.nearest_gate(event.x, event.y))
   }

@@ -1,6 +1,7 @@
 // What the player is doing: which gates they have open, and where they've set the dial.
 import ./dial
 import ./instrument { Touch }
+import ./score { Cue }
 import ./tuning { Gate }
 
 // Two pilgrims a second.
@@ -17,9 +18,17 @@ var propped = Set<Gate>()
 // A gate stays open until the instrument has noticed it, so that even the quickest tap is heard.
 var unheard = Set<Gate>()
 
+// While a recital is playing, it chooses the gates and sets the dial.
+pub var is_guided = false
+var guided: List<Gate> = []
+
 pub var setting = walking
 
-pub live open_gates = Gate.all.filter(gate => is_held(gate) or @propped.has(gate))
+pub live open_gates = if @is_guided {
+  @guided
+} else {
+  Gate.all.filter(gate => is_held(gate) or @propped.has(gate))
+}
 
 pub live touch = Touch {
   gates: Gate.all.filter(gate => @open_gates.has(gate) or @unheard.has(gate)),
@@ -29,6 +38,7 @@ pub live touch = Touch {
 fn is_held(gate: Gate) -> Bool { @held.any((_, other) => other == gate) }
 
 pub fn press(holder: Holder, gate: Gate) {
+  @is_guided = false
   if @propped.has(gate) {
     @propped.swap_remove(gate)
     return
@@ -51,6 +61,7 @@ pub fn toggle_propping() {
 }
 
 pub fn shut_gates() {
+  @is_guided = false
   @held = Map()
   @propped = Set()
   @unheard = Set()
@@ -62,9 +73,24 @@ pub fn reset() {
   @setting = walking
 }
 
-pub fn slide_to(height: F64) { @setting = dial.setting_at(height) }
+pub fn begin_guiding() {
+  reset()
+  @is_guided = true
+  @guided = []
+}
 
-pub fn step(semitones: Int) { @setting = dial.stepped(@setting, semitones) }
+pub fn guide(cue: Cue) {
+  @guided = cue.gates
+  @setting = cue.setting
+}
+
+pub fn slide_to(height: F64) {
+  if not @is_guided { @setting = dial.setting_at(height) }
+}
+
+pub fn step(semitones: Int) {
+  if not @is_guided { @setting = dial.stepped(@setting, semitones) }
+}
 
 // A key that's let go in another window is never reported.
 task let_go_on_leaving {

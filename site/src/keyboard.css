@@ -56,8 +56,13 @@
 
 .buttons { display: flex; gap: 0.4rem; }
 .buttons button { font-size: 0.9rem; }
+.shortcut-hint { font-size: 0.8rem; font-style: italic; opacity: 0.7; }
 
 .silent { margin: 0; color: var(--faded); font-size: 0.85rem; text-align: center; }
+
+@media (hover: none) {
+  .shortcut-hint { display: none; }
+}
 
 @media (max-width: 1000px) {
   .key { grid-template-columns: minmax(0, 1fr); height: 4.3rem; padding: 0.2rem 0; }

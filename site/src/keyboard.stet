@@ -3,6 +3,7 @@ import ./controls
 import ./hands
 import ./performance
 import ./pilgrimage { everyone }
+import ./recital
 import ./tuning { Gate, rate_text }
 
 pub view Keyboard() {
@@ -12,21 +13,7 @@ pub view Keyboard() {
     </div>
     <div class="bar">
       <Tally/>
-      <div class="buttons">
-        <button
-          aria-pressed={hands.is_propping}
-          aria-keyshortcuts="Space"
-          on.click={hands.toggle_propping()}
-        >
-          "Prop open"
-        </button>
-        <button
-          disabled={performance.latest.waiting == everyone}
-          on.click={controls.ask_to_begin_again()}
-        >
-          "Begin again"
-        </button>
-      </div>
+      <Buttons/>
     </div>
     if performance.is_silent {
       <p class="silent" role="status">
@@ -63,4 +50,30 @@ view Tally() {
     <div><dt>"Crossing"</dt><dd>{performance.latest.crossing().with_commas()}</dd></div>
     <div><dt>"Arrived"</dt><dd>{performance.latest.arrived.with_commas()}</dd></div>
   </dl>
+}
+
+view Buttons() {
+  <div class="buttons">
+    <button
+      aria-pressed={hands.is_propping}
+      aria-keyshortcuts="Space"
+      on.click={hands.toggle_propping()}
+    >
+      "Prop open"
+      <span class="shortcut-hint" aria-hidden="true">"space"</span>
+    </button>
+    <button
+      aria-pressed={hands.is_guided}
+      disabled={not recital.can_play}
+      on.click={recital.toggle()}
+    >
+      "Listen"
+    </button>
+    <button
+      disabled={performance.latest.waiting == everyone}
+      on.click={controls.ask_to_begin_again()}
+    >
+      "Begin again"
+    </button>
+  </div>
 }

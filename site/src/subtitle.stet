@@ -3,6 +3,7 @@ import ./controls
 import ./hands
 import ./harmony { describe }
 import ./performance
+import ./recital
 
 // After this many have crossed, the player is taken to know how to open a gate.
 const practiced = 5000
@@ -14,8 +15,9 @@ pub view Subtitle() {
     <Invitation/>
   } else if performance.latest.waiting > 1 {
     if describe(hands.open_gates, hands.touch.pace) is some(sound) {
-      <Lines headline={sound.headline} hint={sound.hint}/>
-    } else if performance.latest.arrived < practiced {
+      hint = if hands.is_guided { "Open any gate to take over." } else { sound.hint }
+      <Lines headline={sound.headline} hint={hint}/>
+    } else if performance.latest.arrived < practiced and not hands.is_guided {
       <Lines
         headline="Hold a key to open its gate."
         hint="Try A and G together, and slide slowly up the picture."
@@ -37,6 +39,15 @@ view Invitation() {
     <div class="choices">
       <button class="primary" on.click={controls.begin()}>
         if performance.latest.arrived == 0 { "Begin" } else { "Go on" }
+      </button>
+      <button
+        disabled={not recital.can_play}
+        on.click={
+          controls.begin()
+          recital.toggle()
+        }
+      >
+        "Listen first"
       </button>
     </div>
     <p class="hint">"Turn your sound on. The keys from A to K open the gates."</p>
