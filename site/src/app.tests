@@ -1,4 +1,4 @@
-import test_tabs { wait }
+import test_tabs { css, wait }
 import ./helpers { NoSpeakers, lit_keys, open_with_arrived, raise_octaves, rates, tally }
 
 with test_tabs, Speakers = NoSpeakers {}
@@ -133,4 +133,14 @@ test "beginning again asks first, and then calls everyone back" {
   tab.press("a")
   wait(1s)
   expect tally(tab) == ["999,999", "1", "0"]
+}
+
+test "the page fits a phone either way up" {
+  (width, height) = each((360, 640), (844, 390))
+  tab = open_with_arrived(0)
+  tab.resize(width, height)
+  expect not tab.overflows_horizontally(css("html"))
+  expect not tab.bounding_box(css(".title-card")).overlaps(tab.bounding_box(css(".invitation")))
+  button = tab.bounding_box("Begin again")
+  expect button.y + button.height <= F64(height)
 }

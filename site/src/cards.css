@@ -7,6 +7,11 @@
   pointer-events: none;
 }
 
+@container (max-width: 720px) {
+  .cards { font-size: 0.75rem; }
+  .title-card h2 { font-size: 1.3em; }
+}
+
 .title-card {
   position: relative;
   padding: 1.45em min(3.2em, 6cqw) 1.55em;

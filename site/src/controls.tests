@@ -14,7 +14,8 @@ test "sliding up turns two against three into a fifth, and sliding down turns it
   tab.point_at(css(".screen"), 100.0, height_of_octave(tab, 8))
   expect subtitle(tab)[0] == "2 against 3: a perfect fifth"
   expect rates(tab)[0] == "256" and rates(tab)[4] == "384"
-  expect (tab.bounding_box(css(".needle")).y - height_of_octave(tab, 8)).abs() < 2.0
+  needle = tab.bounding_box(css(".needle"))
+  expect (needle.y + needle.height / 2.0 - height_of_octave(tab, 8)).abs() < 2.0
 
   tab.point_at(css(".screen"), 100.0, height_of_octave(tab, 3))
   expect subtitle(tab)[0] == "2 against 3: a patter"

@@ -25,25 +25,18 @@ span { position: absolute; white-space: nowrap; }
 
 .needle {
   right: 0;
-  width: 220%;
-  height: 2px;
-  background: linear-gradient(to right, transparent, var(--lantern) 70%, transparent 74%);
+  border: 0.55rem solid transparent;
+  border-right: 0.75rem solid var(--lantern);
+  filter: drop-shadow(0 0 0.3rem var(--lantern));
   translate: 0 50%;
 }
 
-.needle::after {
-  content: "";
-  position: absolute;
-  inset: -4px 26% auto auto;
-  width: 10px;
-  height: 10px;
-  background: var(--lantern);
-  box-shadow: 0 0 0.6rem var(--lantern);
-  rotate: 45deg;
-}
+.level { right: 0; bottom: 0; width: 3px; background: var(--lantern); }
+
+/* The last pilgrim takes no notice of the pace. */
+#gauge.is-over { opacity: 0; visibility: hidden; transition: opacity 2s, visibility 2s; }
 
 @container (max-width: 720px) or (max-height: 420px) {
   #gauge { width: 1.5rem; font-size: 0.65rem; }
   .register { display: none; }
-  .needle { right: 1rem; }
 }

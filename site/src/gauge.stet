@@ -2,11 +2,13 @@
 import ./dial
 import ./hands
 import ./harmony { Register }
+import ./performance
 import ./tuning { Gate, rate_text }
 
 pub view Gauge() {
   <div
     id="gauge"
+    class.is-over={performance.latest.waiting <= 1}
     role="slider"
     tabindex="0"
     aria-label="Pace"
@@ -24,6 +26,7 @@ pub view Gauge() {
         {register.label}
       </span>
     }
+    <span class="level" style.height="{percent(hands.setting)}%"></span>
     <span class="needle" style.bottom="{percent(hands.setting)}%"></span>
   </div>
 }

@@ -30,7 +30,7 @@ pub fn milestone(arrived: Headcount) -> Card? {
 // The card that stays up once the crowd has left the near bank.
 pub fn finale(pilgrimage: Pilgrimage) -> Card? {
   match (pilgrimage.waiting, everyone - pilgrimage.arrived) {
-    (0, 0) => Card { title: "A million have crossed.", line: "You heard every one of them." }
+    (0, 0) => Card { title: "A million have crossed.", line: "Every one of them was in the music." }
     (0, _) => Card { title: "The last one crosses alone.", line: "There is no hurry at all." }
     (1, 1) => Card { title: "999,999 have crossed.", line: "Open a gate, once more." }
     (1, _) => Card { title: "One is left.", line: "He has let everyone else go first." }

@@ -50,6 +50,6 @@ view Invitation() {
         "Listen first"
       </button>
     </div>
-    <p class="hint">"Turn your sound on. The keys from A to K open the gates."</p>
+    <p class="hint">"Turn your sound on. The keys A S D F G H J K open the gates."</p>
   </div>
 }
