@@ -21,7 +21,12 @@ view Page() {
     on.pointerup={controls.pointer_up(event)}
     on.pointercancel={controls.pointer_up(event)}
   >
-    <div class="screen" on.pointerdown={controls.press_picture(event)} on.pointermove={}>
+    <div
+      class="screen"
+      on.pointerdown={controls.press_picture(event)}
+      on.pointermove={}
+      on.contextmenu.prevent={}
+    >
       <Picture/>
       <Gauge/>
       <TitleCards/>

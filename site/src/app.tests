@@ -144,3 +144,14 @@ test "the page fits a phone either way up" {
   button = tab.bounding_box("Begin again")
   expect button.y + button.height <= F64(height)
 }
+
+test "a tab that was hidden overnight finds that its walkers have arrived" {
+  tab = open_with_arrived(0)
+  tab.key_down("a")
+  wait(700ms)
+  tab.hide()
+  wait(12h)
+  tab.show()
+  wait(200ms)
+  expect tally(tab) == ["999,998", "0", "2"]
+}

@@ -78,7 +78,9 @@ fn perform_silently() {
     await next_frame_or_change(pilgrimage.open_gates)
     due = (Clock.monotonic() - start).ms() * ticks_per_second / 1000
     if due == ticks { continue }
-    pilgrimage.pass(due - ticks)
+
+    // A tab may have been hidden for hours, but its bridges were empty after the first few seconds.
+    pilgrimage.pass(min(due - ticks, 20 * ticks_per_second))
     ticks = due
     show(copy pilgrimage)
   }

@@ -43,6 +43,7 @@ pub fn Pilgrimage.rate(self, gate: Gate) -> Rate {
 pub fn Pilgrimage.direct(edit self, open_gates: [Gate], pace: Pace) {
   claim @open_gates == open_gates and @pace == pace
   claim @waiting == old @waiting and @arrived == old @arrived
+  claim every gate: Gate { @bridge(gate).walkers == (old self).bridge(gate).walkers }
   claim if not old @open_gates.is_empty() { identical(@bridges, old @bridges) }
 
   breaks_silence = @open_gates.is_empty() and not open_gates.is_empty()
@@ -66,6 +67,11 @@ pub fn Pilgrimage.tick(edit self) -> List<Footfall> {
   // Everyone who leaves the near bank makes one footfall, and nothing else makes one.
   claim result.size == old @waiting - @waiting
   claim every footfall in result { @open_gates.has(footfall.gate) }
+  claim every gate: Gate {
+    stepped = @bridge(gate).boarded - (old self).bridge(gate).boarded
+    result.count(footfall => footfall.gate == gate) == stepped
+  }
+
   claim @arrived >= old @arrived
   claim @open_gates == old @open_gates and @pace == old @pace
   claim every gate: Gate { keeps_time(old self, self, gate, 1) }
