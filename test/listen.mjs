@@ -2,11 +2,7 @@
 // Plays the built page with its real audio thread, which the page tests leave out. It counts the
 // pulses in the sound, and checks them against the key's rate and the page's tally.
 import assert from "node:assert/strict"
-import { readFile } from "node:fs/promises"
-import { createServer } from "node:http"
-import { extname, join } from "node:path"
-import { setTimeout as sleep } from "node:timers/promises"
-import { openTab } from "./support/chromium.mjs"
+import { tally, waitUntil, withPage } from "./support/page.mjs"
 
 // This reports the time of each pulse, as the wave swings from below zero to well above it.
 const ear = `registerProcessor("ear", class extends AudioWorkletProcessor {
@@ -41,41 +37,33 @@ const eavesdrop = `
     }
   }`
 
-const types = { ".html": "text/html", ".js": "text/javascript", ".svg": "image/svg+xml" }
-const server = createServer(async (request, response) => {
-  const path = request.url === "/" ? "/index.html" : request.url
-  const file = join(process.env.SITE, path)
-  const body = path === "/ear.js" ? ear : await readFile(file).catch(() => null)
-  response.writeHead(body ? 200 : 404, { "content-type": types[extname(path)] ?? "" }).end(body)
-}).listen(0, "127.0.0.1")
-
-const tab = await openTab()
-const tally = `[...document.querySelectorAll(".tally dd")]
-  .map(figure => Number(figure.textContent.replaceAll(",", "")))`
-
-async function waitUntil(condition) {
-  for (let tries = 0; !(await tab.evaluate(condition)); tries++) {
-    assert(tries < 600, `This never became true: ${condition}`)
-    await sleep(50)
-  }
-}
-
-try {
-  await tab.send("Page.addScriptToEvaluateOnNewDocument", { source: eavesdrop })
-  await tab.send("Page.navigate", { url: `http://127.0.0.1:${server.address().port}/` })
-  await waitUntil(`${tally}.length === 3`)
+async function checkNote(tab, key, expectedHertz, letGo) {
+  await tab.evaluate("pulses = []")
   for (let octave = 0; octave < 7; octave++) await tab.key("keyDown", "PageUp")
-  await tab.key("keyDown", "g", "KeyG")
-  await waitUntil("pulses.length > 800")
-  await tab.key("keyUp", "g", "KeyG")
-  await waitUntil(`${tally}[1] === 0 && ${tally}[2] > 0`)
+  await tab.key("keyDown", key)
+  await waitUntil(tab, "pulses.length > 800")
+  await letGo()
+  await waitUntil(tab, `${tally}[1] === 0 && ${tally}[2] > 0`)
 
   const pulses = await tab.evaluate("pulses")
   const hertz = (pulses.length - 1) / (pulses.at(-1) - pulses[0])
-  assert.equal(hertz.toFixed(1), "384.0")
+  assert.equal(hertz.toFixed(1), expectedHertz)
   assert.deepEqual(await tab.evaluate(tally), [1_000_000 - pulses.length, 0, pulses.length])
-  console.log(`${pulses.length} footfalls were heard at 384 Hz, and as many pilgrims arrived.`)
-} finally {
-  await tab.close()
-  server.close()
+  console.log(`${pulses.length} footfalls were heard at ${expectedHertz} Hz, and as many arrived.`)
 }
+
+async function click(tab, label) {
+  const button = `[...document.querySelectorAll("button")].find(it => it.textContent == "${label}")`
+  await waitUntil(tab, `${button} !== undefined`)
+  await tab.evaluate(`${button}.click()`)
+}
+
+await withPage({ preamble: eavesdrop, extraFiles: { "/ear.js": ear } }, async tab => {
+  await checkNote(tab, "KeyG", "384.0", () => tab.key("keyUp", "KeyG"))
+
+  // The second note is on a new pilgrimage, and ends when the window loses the focus.
+  await click(tab, "Begin again")
+  await click(tab, "Call them back")
+  await waitUntil(tab, `${tally}[2] === 0`)
+  await checkNote(tab, "KeyD", "320.0", () => tab.evaluate(`dispatchEvent(new Event("blur"))`))
+})

@@ -12,7 +12,7 @@ export async function openTab() {
   if (process.env.STET_NO_BROWSER_SANDBOX) flags.push("--no-sandbox")
   const browser = spawn(process.env.CHROME_PATH ?? "chromium", flags, {
     stdio: ["ignore", "ignore", "ignore", "pipe", "pipe"],
-    timeout: 120_000,
+    timeout: 400_000,
   })
   const exited = once(browser, "close")
 
@@ -40,7 +40,7 @@ export async function openTab() {
 
   return {
     send,
-    key: (type, key, code = key) => send("Input.dispatchKeyEvent", { type, key, code }),
+    key: (type, code) => send("Input.dispatchKeyEvent", { type, key: code, code }),
     async evaluate(expression) {
       const options = { expression, awaitPromise: true, returnByValue: true }
       return (await send("Runtime.evaluate", options)).result.value

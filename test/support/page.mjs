@@ -1,0 +1,42 @@
+// Serves the built site on the loopback address, and opens it in Chromium.
+import assert from "node:assert/strict"
+import { readFile } from "node:fs/promises"
+import { createServer } from "node:http"
+import { extname, join } from "node:path"
+import { setTimeout as sleep } from "node:timers/promises"
+import { openTab } from "./chromium.mjs"
+
+const site = process.env.SITE ?? "site/tmp/site"
+const types = { ".html": "text/html", ".js": "text/javascript", ".svg": "image/svg+xml" }
+
+// An expression for how many are waiting, crossing and arrived.
+export const tally = `[...document.querySelectorAll(".tally dd")]
+  .map(figure => Number(figure.textContent.replaceAll(",", "")))`
+
+export async function waitUntil(tab, condition, seconds = 30) {
+  const deadline = Date.now() + seconds * 1000
+  while (!(await tab.evaluate(condition))) {
+    assert(Date.now() < deadline, `This never became true: ${condition}`)
+    await sleep(50)
+  }
+}
+
+// `preamble` runs before the page does, and `extraFiles` are served beside the site's own.
+export async function withPage({ preamble = "", extraFiles = {} }, play) {
+  const server = createServer(async (request, response) => {
+    const path = request.url === "/" ? "/index.html" : request.url
+    const body = extraFiles[path] ?? (await readFile(join(site, path)).catch(() => null))
+    response.writeHead(body ? 200 : 404, { "content-type": types[extname(path)] ?? "" }).end(body)
+  }).listen(0, "127.0.0.1")
+
+  const tab = await openTab()
+  try {
+    await tab.send("Page.addScriptToEvaluateOnNewDocument", { source: preamble })
+    await tab.send("Page.navigate", { url: `http://127.0.0.1:${server.address().port}/` })
+    await waitUntil(tab, `${tally}.length === 3`)
+    await play(tab)
+  } finally {
+    await tab.close()
+    server.close()
+  }
+}
