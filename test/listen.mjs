@@ -7,14 +7,16 @@ import { tally, waitUntil, withPage } from "./support/page.mjs"
 // This reports the time of each pulse, as the wave swings from below zero to well above it.
 const ear = `registerProcessor("ear", class extends AudioWorkletProcessor {
   isLow = true
+  heard = 0
   process([[samples = []]]) {
     samples.forEach((sample, i) => {
       if (sample < -0.01) this.isLow = true
       if (sample > 0.05 && this.isLow) {
         this.isLow = false
-        this.port.postMessage((currentFrame + i) / sampleRate)
+        this.port.postMessage((this.heard + i) / sampleRate)
       }
     })
+    this.heard += samples.length
     return true
   }
 })`

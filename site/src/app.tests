@@ -155,3 +155,10 @@ test "a tab that was hidden overnight finds that its walkers have arrived" {
   wait(200ms)
   expect tally(tab) == ["999,998", "0", "2"]
 }
+
+test "nothing that's clicked or pressed makes the page panic" {
+  set_time_limit(2m)
+  tab = open_with_arrived(each(0, 999_997))
+  tab.set_frame_rate(1)
+  tab.run_random_steps(40)
+}

@@ -1,7 +1,7 @@
 #gauge {
   position: absolute;
   inset: 5% 0 5% auto;
-  width: 3.9rem;
+  width: 3.6rem;
   font-size: 0.75rem;
   font-variant-numeric: lining-nums;
   line-height: 1;
@@ -12,13 +12,13 @@
 #gauge::before {
   content: "";
   position: absolute;
-  inset: -6% 0 -6% -1.5rem;
-  background: linear-gradient(to right, transparent, #0e0d0c73 45%, #0e0d0ca6);
+  inset: -6% 0 -6% 0;
+  background: #0e0d0cbf;
 }
 
 span { position: absolute; white-space: nowrap; }
 
-.octave { right: 0; display: flex; align-items: center; gap: 0.3rem; translate: 0 50%; }
+.octave { right: 0; display: flex; align-items: center; gap: 0.35rem; translate: 0 50%; }
 .octave::after { content: ""; width: 0.5rem; border-top: 1px solid; }
 
 .register { left: 0.35rem; font-size: 0.9rem; font-style: italic; writing-mode: vertical-rl; rotate: 180deg; }
@@ -37,6 +37,9 @@ span { position: absolute; white-space: nowrap; }
 #gauge.is-over { opacity: 0; visibility: hidden; transition: opacity 2s, visibility 2s; }
 
 @container (max-width: 720px) or (max-height: 420px) {
-  #gauge { width: 1.5rem; font-size: 0.65rem; }
+  #gauge { width: 1.6rem; font-size: 0.62rem; }
+  .octave { gap: 0.2rem; }
+  .octave::after { width: 0.25rem; }
+  .needle { border-right-width: 0.45rem; }
   .register { display: none; }
 }

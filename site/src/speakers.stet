@@ -4,7 +4,7 @@ import ./scatter { scatter }
 import ./timber { sample_rate }
 
 const echo_seconds = 2
-const echo_level = 0.3
+const echo_level = 0.55
 
 // The audio thread keeps real time, so page tests do without it by answering false here.
 pub port Speakers {
