@@ -54,6 +54,7 @@ test "Space props open what's held, and then each press opens or shuts a gate" {
   tab = open_with_arrived(0)
   tab.key_down("a")
   tab.press("space")
+  tab.key_repeat("a")
   tab.key_up("a")
   tab.click("Gate D")
   tab.press("g")

@@ -77,6 +77,12 @@ test "a note's pitch is the number who stepped on in that second" {
   expect math.sum(List.filled_by(12, i => share_at(sound, (i + 1) * hertz))) > 0.98
 }
 
+test "a high note is clean, though its footfalls land between samples" {
+  // Rounding these to whole samples would repeat every eight footfalls, and add a tone at 896.
+  var instrument = playing([:k], 51_200)
+  expect share_at(record_second(edit instrument), 896) < 0.000_02
+}
+
 test "two against three rises into a perfect fifth" {
   var instrument = playing([:a, :g], 200)
   expect knocks(record_second(edit instrument)) == [0, 333, 500, 666]
