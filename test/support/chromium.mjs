@@ -11,9 +11,13 @@ export async function openTab() {
   flags.push("--disable-background-networking", `--user-data-dir=${profile}`)
   if (process.env.STET_NO_BROWSER_SANDBOX) flags.push("--no-sandbox")
   const browser = spawn(process.env.CHROME_PATH ?? "chromium", flags, {
-    stdio: ["ignore", "ignore", "ignore", "pipe", "pipe"],
+    stdio: ["ignore", "ignore", "pipe", "pipe", "pipe"],
     timeout: 400_000,
   })
+
+  // Chromium's helpers outlive it for a moment, and go on writing to the profile. They all hold its
+  // standard error, so with that as a pipe, "close" waits for the last of them.
+  browser.stderr.resume()
   const exited = once(browser, "close")
 
   const replies = []
