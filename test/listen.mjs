@@ -1,71 +1,52 @@
 #!/usr/bin/env node
 // Plays the built page with its real audio thread, which the page tests leave out. It counts the
-// pulses in the sound, and checks them against the key's rate and the page's tally.
+// pulses that reach the speakers, and checks them against each key's rate and the page's tally.
 import assert from "node:assert/strict"
-import { tally, waitUntil, withPage } from "./support/page.mjs"
+import { heard, hearQuiet, listenUntil, withEar } from "./support/ear.mjs"
+import { click, raiseOctaves, tally, waitForTally, waitUntil } from "./support/page.mjs"
 
-// This reports the time of each pulse, as the wave swings from below zero to well above it.
-const ear = `registerProcessor("ear", class extends AudioWorkletProcessor {
-  isLow = true
-  heard = 0
-  process([[samples = []]]) {
-    samples.forEach((sample, i) => {
-      if (sample < -0.01) this.isLow = true
-      if (sample > 0.05 && this.isLow) {
-        this.isLow = false
-        this.port.postMessage((this.heard + i) / sampleRate)
-      }
-    })
-    this.heard += samples.length
-    return true
-  }
-})`
-
-// This runs before the page does, and connects the ear to the instrument as soon as that's made.
-const eavesdrop = `
-  window.pulses = []
-  const addModule = AudioWorklet.prototype.addModule
-  AudioWorklet.prototype.addModule = async function (...given) {
-    await addModule.call(this, "/ear.js")
-    return addModule.apply(this, given)
-  }
-  const RealNode = AudioWorkletNode
-  window.AudioWorkletNode = class extends RealNode {
-    constructor(context, ...rest) {
-      super(context, ...rest)
-      const ear = new RealNode(context, "ear", { numberOfOutputs: 0 })
-      ear.port.onmessage = event => pulses.push(event.data)
-      this.connect(ear)
-    }
-  }`
-
-async function checkNote(tab, key, expectedHertz, letGo) {
-  await tab.evaluate("pulses = []")
-  for (let octave = 0; octave < 7; octave++) await tab.key("keyDown", "PageUp")
+// Returns how many footfalls were heard.
+async function checkNote(tab, key, expectedHertz, letGo = () => tab.key("keyUp", key)) {
+  const earlier = (await heard(tab)).pulses.length
+  const [waiting] = await tab.evaluate(tally)
   await tab.key("keyDown", key)
-  await waitUntil(tab, "pulses.length > 800")
+  await listenUntil(tab, `it.pulses.length > ${earlier + 800}`)
   await letGo()
-  await waitUntil(tab, `${tally}[1] === 0 && ${tally}[2] > 0`)
+  await hearQuiet(tab, 0.2)
 
-  const pulses = await tab.evaluate("pulses")
+  const pulses = (await heard(tab)).pulses.slice(earlier)
   const hertz = (pulses.length - 1) / (pulses.at(-1) - pulses[0])
   assert.equal(hertz.toFixed(1), expectedHertz)
-  assert.deepEqual(await tab.evaluate(tally), [1_000_000 - pulses.length, 0, pulses.length])
-  console.log(`${pulses.length} footfalls were heard at ${expectedHertz} Hz, and as many arrived.`)
+  await waitUntil(tab, `${tally}[0] === ${waiting - pulses.length}`)
+  console.log(`${pulses.length} footfalls were heard at ${expectedHertz} Hz, and as many left.`)
+  return pulses.length
 }
 
-async function click(tab, label) {
-  const button = `[...document.querySelectorAll("button")].find(it => it.textContent == "${label}")`
-  await waitUntil(tab, `${button} !== undefined`)
-  await tab.evaluate(`${button}.click()`)
-}
+await withEar(async tab => {
+  await click(tab, "Begin")
+  await listenUntil(tab, "it.seconds > 0.5")
+  assert.equal((await heard(tab)).peak, 0, "There was a sound before the first footfall.")
 
-await withPage({ preamble: eavesdrop, extraFiles: { "/ear.js": ear } }, async tab => {
-  await checkNote(tab, "KeyG", "384.0", () => tab.key("keyUp", "KeyG"))
+  const scale = { A: 256, S: 288, D: 320, F: 341.3, G: 384, H: 426.7, J: 480, K: 512 }
+  let footfalls = 0
+  await raiseOctaves(tab, 7)
+  for (const [letter, hertz] of Object.entries(scale)) {
+    footfalls += await checkNote(tab, `Key${letter}`, hertz.toFixed(1))
+  }
+  await waitForTally(tab, [1_000_000 - footfalls, 0, footfalls])
 
-  // The second note is on a new pilgrimage, and ends when the window loses the focus.
+  // The next note is on a new pilgrimage, and ends when the window loses the focus.
   await click(tab, "Begin again")
   await click(tab, "Call them back")
-  await waitUntil(tab, `${tally}[2] === 0`)
-  await checkNote(tab, "KeyD", "320.0", () => tab.evaluate(`dispatchEvent(new Event("blur"))`))
+  await waitForTally(tab, [1_000_000, 0, 0])
+  await raiseOctaves(tab, 7)
+  const blur = () => tab.evaluate(`dispatchEvent(new Event("blur"))`)
+  footfalls = await checkNote(tab, "KeyD", "320.0", blur)
+  await waitForTally(tab, [1_000_000 - footfalls, 0, footfalls])
+
+  // This was the loudest in a search of every chord at 37 paces, so it's the likeliest to clip.
+  for (let octave = 0; octave < 3; octave++) await tab.key("keyDown", "PageDown")
+  for (const letter of "GHJK") await tab.key("keyDown", `Key${letter}`)
+  await listenUntil(tab, `it.seconds > ${(await heard(tab)).seconds + 3}`)
+  console.log(`The loudest sample was ${(await heard(tab)).peak.toFixed(2)}.`)
 })

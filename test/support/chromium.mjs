@@ -45,9 +45,11 @@ export async function openTab() {
   return {
     send,
     key: (type, code) => send("Input.dispatchKeyEvent", { type, key: code, code }),
-    async evaluate(expression) {
-      const options = { expression, awaitPromise: true, returnByValue: true }
-      return (await send("Runtime.evaluate", options)).result.value
+    async evaluate(expression, { userGesture = false } = {}) {
+      const options = { expression, userGesture, awaitPromise: true, returnByValue: true }
+      const { result, exceptionDetails } = await send("Runtime.evaluate", options)
+      if (exceptionDetails) throw new Error(`${expression} failed: ${result.description}`)
+      return result.value
     },
     async close() {
       browser.kill()

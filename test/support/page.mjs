@@ -16,9 +16,23 @@ export const tally = `[...document.querySelectorAll(".tally dd")]
 export async function waitUntil(tab, condition, seconds = 30) {
   const deadline = Date.now() + seconds * 1000
   while (!(await tab.evaluate(condition))) {
-    assert(Date.now() < deadline, `This never became true: ${condition}`)
+    if (Date.now() > deadline) {
+      assert.fail(`The tally is ${await tab.evaluate(tally)}. This never became true: ${condition}`)
+    }
     await sleep(50)
   }
+}
+
+export const waitForTally = (tab, counts) => waitUntil(tab, `${tally}.join() === "${counts}"`)
+
+export async function click(tab, label) {
+  const button = `[...document.querySelectorAll("button")].find(it => it.textContent == "${label}")`
+  await waitUntil(tab, `${button} !== undefined`)
+  await tab.evaluate(`${button}.click()`, { userGesture: true })
+}
+
+export async function raiseOctaves(tab, octaves) {
+  for (let octave = 0; octave < octaves; octave++) await tab.key("keyDown", "PageUp")
 }
 
 // `preamble` runs before the page does, and `extraFiles` are served beside the site's own.
