@@ -3,7 +3,7 @@
 // pulses that reach the speakers, and checks them against each key's rate and the page's tally.
 import assert from "node:assert/strict"
 import { heard, hearQuiet, listenUntil, withEar } from "./support/ear.mjs"
-import { click, raiseOctaves, tally, waitForTally, waitUntil } from "./support/page.mjs"
+import { click, moveOctaves, tally, waitForTally, waitUntil } from "./support/page.mjs"
 
 // Returns how many footfalls were heard.
 async function checkNote(tab, key, expectedHertz, letGo = () => tab.key("keyUp", key)) {
@@ -29,7 +29,7 @@ await withEar(async tab => {
 
   const scale = { A: 256, S: 288, D: 320, F: 341.3, G: 384, H: 426.7, J: 480, K: 512 }
   let footfalls = 0
-  await raiseOctaves(tab, 7)
+  await moveOctaves(tab, 7)
   for (const [letter, hertz] of Object.entries(scale)) {
     footfalls += await checkNote(tab, `Key${letter}`, hertz.toFixed(1))
   }
@@ -39,13 +39,13 @@ await withEar(async tab => {
   await click(tab, "Begin again")
   await click(tab, "Call them back")
   await waitForTally(tab, [1_000_000, 0, 0])
-  await raiseOctaves(tab, 7)
+  await moveOctaves(tab, 7)
   const blur = () => tab.evaluate(`dispatchEvent(new Event("blur"))`)
   footfalls = await checkNote(tab, "KeyD", "320.0", blur)
   await waitForTally(tab, [1_000_000 - footfalls, 0, footfalls])
 
   // This was the loudest in a search of every chord at 37 paces, so it's the likeliest to clip.
-  for (let octave = 0; octave < 3; octave++) await tab.key("keyDown", "PageDown")
+  await moveOctaves(tab, -3)
   for (const letter of "GHJK") await tab.key("keyDown", `Key${letter}`)
   await listenUntil(tab, `it.seconds > ${(await heard(tab)).seconds + 3}`)
   console.log(`The loudest sample was ${(await heard(tab)).peak.toFixed(2)}.`)

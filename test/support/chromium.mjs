@@ -1,6 +1,6 @@
 // Just enough of the DevTools protocol to press keys in a real Chromium, in real time.
 import { spawn } from "node:child_process"
-import { once } from "node:events"
+import { EventEmitter, once } from "node:events"
 import { mkdtempSync, rmSync } from "node:fs"
 import { tmpdir } from "node:os"
 import { join } from "node:path"
@@ -21,11 +21,15 @@ export async function openTab() {
   const exited = once(browser, "close")
 
   const replies = []
+  const events = new EventEmitter()
   let unread = ""
   browser.stdio[4].setEncoding("utf8").on("data", chunk => {
     const messages = (unread + chunk).split("\0")
     unread = messages.pop()
-    for (const message of messages.map(text => JSON.parse(text))) replies[message.id]?.(message)
+    for (const message of messages.map(text => JSON.parse(text))) {
+      if (message.method) events.emit(message.method)
+      else replies[message.id](message)
+    }
   })
 
   async function call(method, params, sessionId) {
@@ -50,6 +54,15 @@ export async function openTab() {
       const { result, exceptionDetails } = await send("Runtime.evaluate", options)
       if (exceptionDetails) throw new Error(`${expression} failed: ${result.description}`)
       return result.value
+    },
+    async setWindowState(windowState) {
+      const { windowId } = await call("Browser.getWindowForTarget", { targetId })
+      await call("Browser.setWindowBounds", { windowId, bounds: { windowState } })
+    },
+    async reload() {
+      const loaded = once(events, "Page.loadEventFired")
+      await send("Page.reload")
+      await Promise.race([loaded, exited])
     },
     async close() {
       browser.kill()

@@ -118,16 +118,19 @@ export async function hearQuiet(tab, seconds) {
   await listenUntil(tab, `it.seconds > ${end} && it.quietFor > ${seconds}`)
 }
 
-// Plays the page, and then checks that the speakers got the instrument and its echo, and no more.
+// Since the page was loaded, the speakers have had the instrument and its echo, and nothing else.
+export async function checkSpeakers(tab) {
+  const { stray, peak, echoPeak } = await heard(tab)
+  assert.deepEqual(await tab.evaluate("[contexts, otherSources]"), [1, []])
+  assert(stray < 1e-6, `The speakers differed from the footfalls and their echo by ${stray}.`)
+  assert(0.1 < peak && peak < 1, `The sound was too faint or clipped, with a peak of ${peak}.`)
+  assert(0 < echoPeak && echoPeak < peak, `The echo's peak was ${echoPeak}, in ${peak}.`)
+}
+
 export async function withEar(play) {
   const extraFiles = { "/ear.js": `(${registerEar})()` }
   await withPage({ preamble: `(${eavesdrop})()`, extraFiles }, async tab => {
     await play(tab)
-
-    const { stray, peak, echoPeak } = await heard(tab)
-    assert.deepEqual(await tab.evaluate("[contexts, otherSources]"), [1, []])
-    assert(stray < 1e-6, `The speakers differed from the footfalls and their echo by ${stray}.`)
-    assert(0.1 < peak && peak < 1, `The sound was too faint or clipped, with a peak of ${peak}.`)
-    assert(0 < echoPeak && echoPeak < peak, `The echo's peak was ${echoPeak}, in ${peak}.`)
+    await checkSpeakers(tab)
   })
 }

@@ -31,9 +31,17 @@ export async function click(tab, label) {
   await tab.evaluate(`${button}.click()`, { userGesture: true })
 }
 
-export async function raiseOctaves(tab, octaves) {
-  for (let octave = 0; octave < octaves; octave++) await tab.key("keyDown", "PageUp")
+export async function moveOctaves(tab, octaves) {
+  const key = octaves > 0 ? "PageUp" : "PageDown"
+  for (let i = 0; i < Math.abs(octaves); i++) await tab.key("keyDown", key)
 }
+
+// The quickest tap there can be, since the page runs nothing between the key's going down and up.
+export const tap = (tab, code) => tab.evaluate(`
+  for (const type of ["keydown", "keyup"]) {
+    const event = new KeyboardEvent(type, { code: "${code}", bubbles: true, cancelable: true })
+    document.querySelector("main").dispatchEvent(event)
+  }`, { userGesture: true })
 
 // `preamble` runs before the page does, and `extraFiles` are served beside the site's own.
 export async function withPage({ preamble = "", extraFiles = {} }, play) {
