@@ -54,3 +54,20 @@ test "the last pilgrim waits for the others and for one more press, and crosses 
   wait(3s)
   expect tally(tab) == ["0", "0", "1,000,000"] and card_titles(tab) == ["A million have crossed."]
 }
+
+test "the last pilgrim waits for a press, even if the crowd crosses between two frames" {
+  tab = open_with_arrived(999_900)
+  tab.set_frame_rate(1)
+  raise_octaves(tab, 8)
+  tab.key_down("k")
+  wait(3s)
+  expect tally(tab) == ["1", "0", "999,999"] and lit_keys(tab) == ""
+}
+
+test "beginning again leaves the finale behind" {
+  tab = open_with_arrived(999_999)
+  tab.click("Begin again")
+  tab.click("Call them back")
+  wait(100ms)
+  expect tally(tab) == ["1,000,000", "0", "0"] and card_titles(tab) == ["A Million Footsteps"]
+}

@@ -22,6 +22,9 @@ var unheard = Set<Gate>()
 pub var is_guided = false
 var guided: List<Gate> = []
 
+// This is true once the crowd's gates have been shut, so that any that's open was opened since.
+var is_for_the_last = false
+
 pub var setting = walking
 
 pub live open_gates = if @is_guided {
@@ -33,6 +36,7 @@ pub live open_gates = if @is_guided {
 pub live touch = Touch {
   gates: Gate.all.filter(gate => @open_gates.has(gate) or @unheard.has(gate)),
   pace: dial.pace(@setting),
+  is_for_the_last: @is_for_the_last,
 }
 
 fn is_held(gate: Gate) -> Bool { @held.any((_, other) => other == gate) }
@@ -67,14 +71,24 @@ pub fn shut_gates() {
   @unheard = Set()
 }
 
+pub fn shut_gates_behind_the_crowd() {
+  shut_gates()
+  @is_for_the_last = true
+}
+
 pub fn reset() {
+  rest()
+  @is_for_the_last = false
+}
+
+fn rest() {
   shut_gates()
   @is_propping = false
   @setting = walking
 }
 
 pub fn begin_guiding() {
-  reset()
+  rest()
   @is_guided = true
   @guided = []
 }

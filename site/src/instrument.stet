@@ -5,7 +5,7 @@ import ./timber { Timber, tick_samples }
 import ./tuning { Gate, Pace, per_second }
 
 // What the player is asking for.
-pub data Touch { gates: List<Gate>, pace: Pace }
+pub data Touch { gates: List<Gate>, pace: Pace, is_for_the_last: Bool = false }
 
 pub type Instrument {
   pub readonly pilgrimage: Pilgrimage,
@@ -41,7 +41,7 @@ fn Instrument.sound_tick(edit self) {
   // A note that breaks a silence begins at its pitch, and doesn't slide up to it.
   is_silent = @pilgrimage.open_gates.is_empty()
   pace = if is_silent { @touch.pace } else { glide(@pilgrimage.pace, @touch.pace) }
-  @pilgrimage.direct(@touch.gates, pace)
+  @pilgrimage.direct(@touch.gates, pace, is_for_the_last: @touch.is_for_the_last)
 
   // The more gates are open, the more softly everyone treads, so that a chord doesn't clip.
   for footfall in @pilgrimage.tick() {

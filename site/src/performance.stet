@@ -74,7 +74,8 @@ fn perform_silently() {
   var pilgrimage = copy @latest, ticks = 0
   start = Clock.monotonic()
   loop {
-    pilgrimage.direct(hands.touch.gates, hands.touch.pace)
+    touch = hands.touch
+    pilgrimage.direct(touch.gates, touch.pace, is_for_the_last: touch.is_for_the_last)
     await next_frame_or_change(pilgrimage.open_gates)
     due = (Clock.monotonic() - start).ms() * ticks_per_second / 1000
     if due == ticks { continue }
@@ -112,12 +113,15 @@ fn saved_count() -> Headcount? {
   Headcount.of(try text.to_int())
 }
 
-// The last footfall takes a press of its own.
+// The last footfall takes a press of its own. If the page is busy, this may run long after the
+// crowd has landed, and the last pilgrim waits until it has.
 task shut_gates_before_the_last {
   run while @latest.waiting == 1
 
-  hands.shut_gates()
+  hands.shut_gates_behind_the_crowd()
 }
+
+tested claim if hands.touch.is_for_the_last { @latest.waiting <= 1 }
 
 // Pilgrims aren't spent while nobody is watching.
 task shut_gates_when_hidden {

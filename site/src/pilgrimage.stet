@@ -12,12 +12,18 @@ pub type Pilgrimage {
   bridges: List<Bridge>,
   pub readonly open_gates: List<Gate> = [],
   pub readonly pace: Pace = slowest_pace,
+  // Whether those gates were opened for the last pilgrim, and not left open after the crowd.
+  pub readonly is_for_the_last: Bool = false,
 }
   claim @bridges.size == Gate.all.size
   // Those waiting, crossing and arrived always total a million.
   claim @waiting + @bridges.sum(bridge => bridge.walkers.size) + @arrived == everyone
   // The last pilgrim crosses alone: once nobody is waiting, all of the others have arrived.
   claim if @waiting == 0 { @arrived >= everyone - 1 }
+  // However long the crowd's gates stay open, the last pilgrim waits.
+  claim every method {
+    if old @waiting > 0 and not old @is_for_the_last { @waiting > 0 }
+  }
 
 pub fn Pilgrimage.new(arrived: Headcount = 0) -> Pilgrimage {
   claim result.arrived == arrived and result.waiting == everyone - arrived
@@ -40,8 +46,8 @@ pub fn Pilgrimage.rate(self, gate: Gate) -> Rate {
 
 // A gate that opens after a silence lets its first pilgrim on at once. One that joins others waits
 // for its place in their rhythm.
-pub fn Pilgrimage.direct(edit self, open_gates: [Gate], pace: Pace) {
-  claim @open_gates == open_gates and @pace == pace
+pub fn Pilgrimage.direct(edit self, open_gates: [Gate], pace: Pace, is_for_the_last: Bool = false) {
+  claim @open_gates == open_gates and @pace == pace and @is_for_the_last == is_for_the_last
   claim @waiting == old @waiting and @arrived == old @arrived
   claim every gate: Gate { @bridge(gate).walkers == (old self).bridge(gate).walkers }
   claim if not old @open_gates.is_empty() { identical(@bridges, old @bridges) }
@@ -53,6 +59,7 @@ pub fn Pilgrimage.direct(edit self, open_gates: [Gate], pace: Pace) {
 
   @open_gates = open_gates
   @pace = pace
+  @is_for_the_last = is_for_the_last
 }
 
 // One pilgrim's step onto the planks. `number` counts those who took this bridge before them, and
@@ -124,8 +131,8 @@ fn Pilgrimage.tick_bridge(edit self, gate: Gate) -> List<Footfall> {
   })
 }
 
-// One pilgrim is held back until all of the others have arrived.
+// One pilgrim is held back until all of the others have arrived, and a gate is opened for him.
 fn Pilgrimage.allowed_through(self, gate: Gate) -> Size {
   if not @open_gates.has(gate) or @waiting == 0 { return 0 }
-  if @arrived == everyone - 1 { 1 } else { @waiting - 1 }
+  if @arrived == everyone - 1 and @is_for_the_last { 1 } else { @waiting - 1 }
 }

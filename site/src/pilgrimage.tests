@@ -50,7 +50,7 @@ test "rattling a gate can't push one pilgrim into another" {
 
 test "the last pilgrim waits for empty bridges, and then strolls" {
   var pilgrimage = Pilgrimage(arrived: everyone - 500)
-  pilgrimage.direct(Gate.all, fastest_pace)
+  pilgrimage.direct(Gate.all, fastest_pace, is_for_the_last: true)
   pilgrimage.pass(100)
   expect tally(pilgrimage) == (1, 499, 999_500)
   pilgrimage.pass(15 * ticks_per_second)
@@ -62,7 +62,7 @@ test "the last pilgrim waits for empty bridges, and then strolls" {
 test "the whole crossing makes exactly a million footfalls" {
   set_time_limit(2m)
   var pilgrimage = Pilgrimage(), footfalls = 0
-  pilgrimage.direct(Gate.all, fastest_pace)
+  pilgrimage.direct(Gate.all, fastest_pace, is_for_the_last: true)
   for _ in 0..190 * ticks_per_second { footfalls += pilgrimage.tick().size }
   expect footfalls == 1_000_000 and pilgrimage.arrived == 1_000_000
 }
