@@ -64,10 +64,16 @@ pub fn Pilgrimage.direct(edit self, open_gates: [Gate], pace: Pace, is_for_the_l
 
 // One pilgrim's step onto the planks. `number` counts those who took this bridge before them, and
 // `walked` is how far they had come by the end of the tick.
-pub data Footfall { gate: Gate, number: Int, rate: Rate, walked: Place }
+pub data Footfall { gate: Gate, number: Int, rate: Rate, walked: Place } where 0 < walked <= rate
 
 // When the foot fell, from 0 at the start of the tick to just under 1 at its end.
-pub fn Footfall.moment(self) -> F64 { 1.0 - F64(@walked) / F64(@rate) }
+pub fn Footfall.moment(self) -> F64 {
+  claim 0.0 <= result < 1.0
+  claim (result * F64(@rate) + F64(@walked) - F64(@rate)).abs() <= 1e-6
+
+  prove 1e-7 <= F64(@walked) / F64(@rate) <= 1.0 by { cases @walked == @rate }
+  1.0 - F64(@walked) / F64(@rate)
+}
 
 // Lets one tick pass on every bridge.
 pub fn Pilgrimage.tick(edit self) -> List<Footfall> {
@@ -79,17 +85,37 @@ pub fn Pilgrimage.tick(edit self) -> List<Footfall> {
     result.count(footfall => footfall.gate == gate) == stepped
   }
 
+  // Each of them has a footfall of their own, which is on their own beat.
+  claim every footfall in result {
+    gate = footfall.gate
+    (old self).bridge(gate).boarded <= footfall.number < @bridge(gate).boarded
+  }
+
+  claim every i, later in result {
+    every earlier in result[..i] { earlier.gate != later.gate or earlier.number < later.number }
+  }
+
+  claim every footfall in result { is_on_the_beat(footfall, old self, 1) }
+
   claim @arrived >= old @arrived
   claim @open_gates == old @open_gates and @pace == old @pace
   claim every gate: Gate { keeps_time(old self, self, gate, 1) }
 
   var footfalls = List<Footfall>()
-  for gate in Gate.all { footfalls.append(@tick_bridge(gate)) }
+  for done, gate in Gate.all {
+    invariant every i in done..@bridges.size { identical(@bridges[i], old @bridges[i]) }
+    invariant every footfall in footfalls { is_on_the_beat(footfall, old self, 1) }
+    invariant every other: Gate { Int(other) >= done or keeps_time(old self, self, other, 1) }
+
+    footfalls.append(@tick_bridge(gate))
+  }
+
   footfalls
 }
 
 // Lets time pass with nobody listening.
 pub fn Pilgrimage.pass(edit self, ticks: Size) {
+  claim @open_gates == old @open_gates and @pace == old @pace and @waiting <= old @waiting
   claim every gate: Gate { keeps_time(old self, self, gate, ticks) }
 
   // So in any one second, the number who step on is less than one away from the rate.
@@ -116,7 +142,46 @@ spec fn keeps_time(before: Pilgrimage, after: Pilgrimage, gate: Gate, ticks: Int
   }
 }
 
+// Says that a footfall has its gate's rate, and fell just as its pilgrim's beat came, in the last
+// of this many ticks from `start`.
+spec fn is_on_the_beat(footfall: Footfall, start: Pilgrimage, ticks: Int) -> Bool {
+  bridge = start.bridge(footfall.gate)
+  beats = footfall.number - bridge.boarded + 1
+  footfall.rate == footfall.gate.rate(start.pace)
+    and bridge.phase + ticks * footfall.rate - footfall.walked == beats * spacing
+}
+
+// At a steady pace, any two footfalls at a gate are exactly one beat apart for each pilgrim from
+// the one to the other, however many ticks come between. This is only here to be proved.
+pub fn footfalls_are_even(edit pilgrimage: Pilgrimage, between: Size) -> ProofOnly<Bool> {
+  claim result
+
+  first = pilgrimage.tick()
+  pilgrimage.pass(between)
+  last = pilgrimage.tick()
+  proof_only(
+    are_even(first, first, 0) and (pilgrimage.waiting <= 1 or are_even(first, last, between + 1))
+  )
+}
+
+spec fn are_even(first: [Footfall], last: [Footfall], ticks_apart: Int) -> Bool {
+  every a in first {
+    every b in last {
+      if a.gate == b.gate {
+        a.rate == b.rate
+          and ticks_apart * a.rate + a.walked - b.walked == (b.number - a.number) * spacing
+      }
+    }
+  }
+}
+
 fn Pilgrimage.tick_bridge(edit self, gate: Gate) -> List<Footfall> {
+  claim every footfall in result {
+    footfall.gate == gate and is_on_the_beat(footfall, old self, 1)
+  }
+
+  claim keeps_time(old self, self, gate, 1)
+
   rate = @rate(gate)
   allowed = @allowed_through(gate)
   first = @bridge(gate).boarded
