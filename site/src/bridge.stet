@@ -51,6 +51,8 @@ pub fn Bridge.tick(edit self, rate: Rate, allowed: Size) -> Traffic {
     }
   }
 
+  claim has_walked(old self, self, stroll + rate, stroll + rate)
+
   // A thicker stream walks faster, by just enough to make room for those behind.
   landed = walk(edit @walkers, stroll + rate)
   var newcomers = List<Place>()
@@ -67,6 +69,43 @@ pub fn Bridge.tick(edit self, rate: Rate, allowed: Size) -> Traffic {
 
   @boarded += newcomers.size
   Traffic { newcomers, landed }
+}
+
+// Says that everyone who was on a bridge has since walked from `least` to `most`. They're still on
+// it in the same order, apart from those at the front whom that has taken past the far end.
+pub spec fn has_walked(before: Bridge, after: Bridge, least: Int, most: Int) -> Bool {
+  landed = before.walkers.size + (after.boarded - before.boarded) - after.walkers.size
+  landed >= 0 and after.boarded >= before.boarded and every i, place in before.walkers {
+    if i < landed {
+      place + most >= length
+    } else {
+      place + least <= after.walkers[i - landed] <= place + most
+    }
+  }
+}
+
+// Two walks make one, so it doesn't matter how the time is divided among calls.
+pub proof fn walks_add_up(
+  start: Bridge,
+  middle: Bridge,
+  end: Bridge,
+  first: (Int, Int),
+  second: (Int, Int),
+) {
+  require has_walked(start, middle, first.0, first.1)
+  require has_walked(middle, end, second.0, second.1), second.1 >= 0
+
+  claim has_walked(start, end, first.0 + second.0, first.1 + second.1)
+}
+
+// After 16 seconds at a stroll or faster, only those who stepped on meanwhile can still be
+// crossing.
+pub proof fn everyone_gets_across(before: Bridge, after: Bridge, most: Int) {
+  require has_walked(before, after, 16 * ticks_per_second * stroll, most)
+
+  claim after.walkers.size <= after.boarded - before.boarded
+
+  if before.walkers.last() is some(place) { prove place + 16 * ticks_per_second * stroll >= length }
 }
 
 // Moves everyone forward, and returns how many reached the far bank.

@@ -1,6 +1,6 @@
 // The whole million: who is waiting, who is on which bridge, and who has arrived.
-import ./bridge { Bridge, Place, spacing }
-import ./tuning { Gate, Pace, Rate, one_a_second, slowest_pace, ticks_per_second }
+import ./bridge { Bridge, Place, has_walked, spacing, stroll }
+import ./tuning { Gate, Pace, Rate, fastest_pace, one_a_second, slowest_pace, ticks_per_second }
 
 pub const everyone = 1_000_000
 
@@ -23,6 +23,13 @@ pub type Pilgrimage {
   // However long the crowd's gates stay open, the last pilgrim waits.
   claim every method {
     if old @waiting > 0 and not old @is_for_the_last { @waiting > 0 }
+  }
+
+  // Nothing moves anyone back, or takes them off a bridge from more than a step short of its end.
+  claim every method except [pass] {
+    every gate: Gate {
+      has_walked((old self).bridge(gate), @bridge(gate), 0, stroll + gate.rate(fastest_pace))
+    }
   }
 
 pub fn Pilgrimage.new(arrived: Headcount = 0) -> Pilgrimage {
@@ -100,12 +107,14 @@ pub fn Pilgrimage.tick(edit self) -> List<Footfall> {
   claim @arrived >= old @arrived
   claim @open_gates == old @open_gates and @pace == old @pace
   claim every gate: Gate { keeps_time(old self, self, gate, 1) }
+  claim every gate: Gate { walks_on(old self, self, gate, 1) }
 
   var footfalls = List<Footfall>()
   for done, gate in Gate.all {
     invariant every i in done..@bridges.size { identical(@bridges[i], old @bridges[i]) }
     invariant every footfall in footfalls { is_on_the_beat(footfall, old self, 1) }
     invariant every other: Gate { Int(other) >= done or keeps_time(old self, self, other, 1) }
+    invariant every other: Gate { Int(other) >= done or walks_on(old self, self, other, 1) }
 
     footfalls.append(@tick_bridge(gate))
   }
@@ -117,6 +126,7 @@ pub fn Pilgrimage.tick(edit self) -> List<Footfall> {
 pub fn Pilgrimage.pass(edit self, ticks: Size) {
   claim @open_gates == old @open_gates and @pace == old @pace and @waiting <= old @waiting
   claim every gate: Gate { keeps_time(old self, self, gate, ticks) }
+  claim every gate: Gate { walks_on(old self, self, gate, ticks) }
 
   // So in any one second, the number who step on is less than one away from the rate.
   claim every gate in @open_gates {
@@ -140,6 +150,14 @@ spec fn keeps_time(before: Pilgrimage, after: Pilgrimage, gate: Gate, ticks: Int
   } else {
     stepped == 0
   }
+}
+
+// Nobody on this gate's bridge stops, overtakes or falls in. They all walk at a stroll plus the
+// gate's rate, except that the last pilgrim takes the slowest rate.
+spec fn walks_on(before: Pilgrimage, after: Pilgrimage, gate: Gate, ticks: Int) -> Bool {
+  least = stroll + gate.rate(if after.waiting == 0 { slowest_pace } else { before.pace })
+  most = stroll + gate.rate(if before.waiting == 0 { slowest_pace } else { before.pace })
+  has_walked(before.bridge(gate), after.bridge(gate), ticks * least, ticks * most)
 }
 
 // Says that a footfall has its gate's rate, and fell just as its pilgrim's beat came, in the last
@@ -180,7 +198,7 @@ fn Pilgrimage.tick_bridge(edit self, gate: Gate) -> List<Footfall> {
     footfall.gate == gate and is_on_the_beat(footfall, old self, 1)
   }
 
-  claim keeps_time(old self, self, gate, 1)
+  claim keeps_time(old self, self, gate, 1) and walks_on(old self, self, gate, 1)
 
   rate = @rate(gate)
   allowed = @allowed_through(gate)
