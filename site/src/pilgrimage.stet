@@ -32,8 +32,13 @@ pub type Pilgrimage {
     }
   }
 
+  claim every pub method {
+    if is_in_step(old self) { is_in_step(self) }
+  }
+
 pub fn Pilgrimage.new(arrived: Headcount = 0) -> Pilgrimage {
   claim result.arrived == arrived and result.waiting == everyone - arrived
+  claim is_in_step(result)
 
   Pilgrimage { waiting: everyone - arrived, arrived, bridges: List.filled(Gate.all.size, Bridge()) }
 }
@@ -58,6 +63,10 @@ pub fn Pilgrimage.direct(edit self, open_gates: [Gate], pace: Pace, is_for_the_l
   claim @waiting == old @waiting and @arrived == old @arrived
   claim every gate: Gate { @bridge(gate).walkers == (old self).bridge(gate).walkers }
   claim if not old @open_gates.is_empty() { identical(@bridges, old @bridges) }
+  claim every gate: Gate { @bridge(gate).boarded == (old self).bridge(gate).boarded }
+  claim if old @open_gates.is_empty() and not open_gates.is_empty() and is_clear(old self) {
+    every gate: Gate { @bridge(gate).phase == spacing }
+  }
 
   breaks_silence = @open_gates.is_empty() and not open_gates.is_empty()
   if breaks_silence and @bridges.all(bridge => bridge.has_room()) {
@@ -108,6 +117,7 @@ pub fn Pilgrimage.tick(edit self) -> List<Footfall> {
   claim @open_gates == old @open_gates and @pace == old @pace
   claim every gate: Gate { keeps_time(old self, self, gate, 1) }
   claim every gate: Gate { walks_on(old self, self, gate, 1) }
+  claim every gate: Gate { admits_the_last(old self, self, gate) }
 
   var footfalls = List<Footfall>()
   for done, gate in Gate.all {
@@ -115,10 +125,14 @@ pub fn Pilgrimage.tick(edit self) -> List<Footfall> {
     invariant every footfall in footfalls { is_on_the_beat(footfall, old self, 1) }
     invariant every other: Gate { Int(other) >= done or keeps_time(old self, self, other, 1) }
     invariant every other: Gate { Int(other) >= done or walks_on(old self, self, other, 1) }
+    invariant every other: Gate { Int(other) >= done or keeps_beat(old self, self, other) }
+    invariant @arrived >= old @arrived and @is_for_the_last == old @is_for_the_last
+    invariant every other: Gate { Int(other) >= done or admits_the_last(old self, self, other) }
 
     footfalls.append(@tick_bridge(gate))
   }
 
+  proof stays_in_step(old self, self)
   footfalls
 }
 
@@ -139,6 +153,34 @@ pub fn Pilgrimage.pass(edit self, ticks: Size) {
   for _ in 0..ticks { _ = @tick() }
 }
 
+fn Pilgrimage.tick_bridge(edit self, gate: Gate) -> List<Footfall> {
+  claim every footfall in result {
+    footfall.gate == gate and is_on_the_beat(footfall, old self, 1)
+  }
+
+  claim keeps_time(old self, self, gate, 1) and walks_on(old self, self, gate, 1)
+  claim keeps_beat(old self, self, gate) and admits_the_last(old self, self, gate)
+
+  rate = @rate(gate)
+  allowed = @allowed_through(gate)
+  first = @bridge(gate).boarded
+  traffic = @bridges[Int(gate)].tick(rate, allowed)
+  @waiting -= traffic.newcomers.size
+  @arrived += traffic.landed
+  List.filled_by(traffic.newcomers.size, i => Footfall {
+    gate,
+    number: first + i,
+    rate,
+    walked: traffic.newcomers[i],
+  })
+}
+
+// One pilgrim is held back until all of the others have arrived, and a gate is opened for him.
+fn Pilgrimage.allowed_through(self, gate: Gate) -> Size {
+  if not @open_gates.has(gate) or @waiting == 0 { return 0 }
+  if @arrived == everyone - 1 and @is_for_the_last { 1 } else { @waiting - 1 }
+}
+
 // Until only the last pilgrim is left, an open gate lets one on for each beat, and its beats come
 // at exactly its rate. The part of a beat that's left over is carried in the phase. A shut gate
 // lets nobody on.
@@ -149,6 +191,56 @@ spec fn keeps_time(before: Pilgrimage, after: Pilgrimage, gate: Gate, ticks: Int
     after.waiting <= 1 or stepped * spacing + carried == ticks * gate.rate(before.pace)
   } else {
     stepped == 0
+  }
+}
+
+// Nobody has stepped on so lately that they're still in the way.
+pub spec fn is_clear(pilgrimage: Pilgrimage) -> Bool {
+  every bridge in pilgrimage.bridges {
+    every place in bridge.walkers { place >= spacing }
+  }
+}
+
+// Once the others are across, the last pilgrim takes the first beat at a gate that's open for him.
+spec fn admits_the_last(before: Pilgrimage, after: Pilgrimage, gate: Gate) -> Bool {
+  is_due = before.bridge(gate).phase + gate.rate(before.pace) > spacing
+  is_open = before.open_gates.has(gate) and before.is_for_the_last
+  not (is_due and is_open and before.arrived >= everyone - 1) or after.waiting == 0
+}
+
+// While anyone is waiting, all of the gates' beats are divisions of one bar, so two against three
+// meet on every other beat of the slower, however the gates and the pace have been played.
+pub spec fn is_in_step(pilgrimage: Pilgrimage) -> Bool {
+  pilgrimage.waiting == 0 or every gate: Gate {
+    (pilgrimage.bridge(gate).phase - gate.beats * phase_of_bar(pilgrimage)) % spacing == 0
+  }
+}
+
+// No gate has one beat to the bar, but these four add up to one: 27 - 24 + 30 - 32.
+spec fn phase_of_bar(it: Pilgrimage) -> Int {
+  it.bridge(:s).phase - it.bridge(:a).phase + it.bridge(:d).phase - it.bridge(:f).phase
+}
+
+// A gate's beats go on through a tick, even if it's shut.
+spec fn keeps_beat(before: Pilgrimage, after: Pilgrimage, gate: Gate) -> Bool {
+  carried = after.bridge(gate).phase - before.bridge(gate).phase
+  after.waiting == 0 or (carried - gate.rate(before.pace)) % spacing == 0
+}
+
+proof fn stays_in_step(before: Pilgrimage, after: Pilgrimage) {
+  require after.waiting <= before.waiting, every gate: Gate { keeps_beat(before, after, gate) }
+
+  claim if is_in_step(before) { is_in_step(after) }
+
+  if after.waiting > 0 and is_in_step(before) {
+    prove keeps_beat(before, after, :a) and keeps_beat(before, after, :s)
+    prove keeps_beat(before, after, :d) and keeps_beat(before, after, :f)
+    prove (phase_of_bar(after) - phase_of_bar(before) - before.pace) % spacing == 0
+    prove every gate: Gate {
+      (after.bridge(gate).phase - gate.beats * phase_of_bar(after)) % spacing == 0
+    } by {
+      cases gate
+    }
   }
 }
 
@@ -191,31 +283,4 @@ spec fn are_even(first: [Footfall], last: [Footfall], ticks_apart: Int) -> Bool 
       }
     }
   }
-}
-
-fn Pilgrimage.tick_bridge(edit self, gate: Gate) -> List<Footfall> {
-  claim every footfall in result {
-    footfall.gate == gate and is_on_the_beat(footfall, old self, 1)
-  }
-
-  claim keeps_time(old self, self, gate, 1) and walks_on(old self, self, gate, 1)
-
-  rate = @rate(gate)
-  allowed = @allowed_through(gate)
-  first = @bridge(gate).boarded
-  traffic = @bridges[Int(gate)].tick(rate, allowed)
-  @waiting -= traffic.newcomers.size
-  @arrived += traffic.landed
-  List.filled_by(traffic.newcomers.size, i => Footfall {
-    gate,
-    number: first + i,
-    rate,
-    walked: traffic.newcomers[i],
-  })
-}
-
-// One pilgrim is held back until all of the others have arrived, and a gate is opened for him.
-fn Pilgrimage.allowed_through(self, gate: Gate) -> Size {
-  if not @open_gates.has(gate) or @waiting == 0 { return 0 }
-  if @arrived == everyone - 1 and @is_for_the_last { 1 } else { @waiting - 1 }
 }
