@@ -9,6 +9,9 @@ pub const length = 480 * spacing
 // How far an unhurried pilgrim walks in a tick, which gets them across in 16 seconds.
 pub const stroll = 30 * one_a_second
 
+// Nobody walks further than this in a tick. It's under a hundredth of the bridge.
+pub const longest_step = stroll + 1024 * one_a_second
+
 // How far someone is from the gate. No value of this type is off the bridge.
 pub type Place = Int where 0 <= it < length
 

@@ -1,8 +1,11 @@
 // Turns the pilgrimage into sound. This runs on the audio thread, where the same ticks that count
 // the pilgrims make the samples, so the count and the sound can't drift apart.
-import ./pilgrimage { Pilgrimage }
-import ./timber { Timber, tick_samples }
-import ./tuning { Gate, Pace, per_second }
+import ./bridge { has_walked, longest_step, spacing, stroll, walks_add_up }
+import ./pilgrimage { Pilgrimage, is_clear, is_in_step }
+import ./timber { Timber, sample_rate, tick_samples }
+import ./tuning { Gate, Pace, one_a_second, per_second, ticks_per_second }
+
+part proofs/instrument
 
 // What the player is asking for.
 pub data Touch { gates: List<Gate>, pace: Pace, is_for_the_last: Bool = false }
@@ -15,8 +18,25 @@ pub type Instrument {
   stereo: List<F64>,
   played: Size,
 }
+  claim 0 < @played <= @stereo.size == 2 * tick_samples
+  claim every method {
+    if is_in_step(old @pilgrimage) { is_in_step(@pilgrimage) }
+  }
+  claim every method {
+    @pilgrimage.arrived >= old @pilgrimage.arrived
+      and @pilgrimage.waiting <= old @pilgrimage.waiting
+  }
+  // The last pilgrim waits for a touch that's meant for him.
+  claim every method {
+    if old @pilgrimage.waiting > 0 and not old @touch.is_for_the_last { @pilgrimage.waiting > 0 }
+  }
+  claim every method except [play] { identical(@touch, old @touch) }
+  // Nobody moves except as the sound is made.
+  claim every pub method except [fill] { identical(@pilgrimage, old @pilgrimage) }
 
 pub fn Instrument.new(take pilgrimage: Pilgrimage) -> Instrument {
+  claim identical(result.pilgrimage, pilgrimage) and result.touch.gates.is_empty()
+
   Instrument {
     touch: Touch { gates: [], pace: pilgrimage.pace },
     pilgrimage,
@@ -26,18 +46,37 @@ pub fn Instrument.new(take pilgrimage: Pilgrimage) -> Instrument {
   }
 }
 
-pub fn Instrument.play(edit self, take touch: Touch) { @touch = touch }
+pub fn Instrument.play(edit self, take touch: Touch) {
+  claim identical(self, Instrument { ..old self, touch })
+
+  @touch = touch
+}
 
 // Fills a block of any size with the next samples, left and right by turns.
 pub fn Instrument.fill(edit self, edit block: [F32]) {
-  for edit sample in block {
-    if @played == @stereo.size { @sound_tick() }
+  spec ticks = (old self).ticks_to_fill(block.size)
+  claim @played == old @played + block.size - ticks * 2 * tick_samples
+  claim has_played(old @pilgrimage, @pilgrimage, old @touch, ticks)
+
+  for i, edit sample in block {
+    invariant @played == old @played + i - (old self).ticks_to_fill(i) * 2 * tick_samples
+    invariant has_played(old @pilgrimage, @pilgrimage, old @touch, (old self).ticks_to_fill(i))
+
+    if @played == @stereo.size {
+      spec before = @pilgrimage
+      @sound_tick()
+      @played = 0
+      proof plays_on(old @pilgrimage, before, @pilgrimage, @touch, (old self).ticks_to_fill(i))
+    }
+
     sample = F32(@stereo[@played])
     @played += 1
   }
 }
 
 fn Instrument.sound_tick(edit self) {
+  claim @played == old @played and has_played(old @pilgrimage, @pilgrimage, old @touch, 1)
+
   // A note that breaks a silence begins at its pitch, and doesn't slide up to it.
   is_silent = @pilgrimage.open_gates.is_empty()
   pace = if is_silent { @touch.pace } else { glide(@pilgrimage.pace, @touch.pace) }
@@ -49,7 +88,6 @@ fn Instrument.sound_tick(edit self) {
   }
 
   @stereo.fill(0.0)
-  @played = 0
   for gate in Gate.all {
     @timbers[Int(gate)].ring(per_second(@pilgrimage.rate(gate)), edit @stereo)
   }
@@ -61,4 +99,60 @@ fn glide(from: Pace, to: Pace) -> Pace {
   claim result != from or from == to
 
   if from < to { from + (to - from).ceil_div(12) } else { from - (from - to).ceil_div(12) }
+}
+
+// What's left of the latest tick's sound is used up first.
+spec fn Instrument.ticks_to_fill(self, samples: Int) -> Int {
+  max((samples - (2 * tick_samples - @played)).ceil_div(2 * tick_samples), 0)
+}
+
+// What this many ticks of one touch do to the pilgrimage.
+spec fn has_played(before: Pilgrimage, after: Pilgrimage, touch: Touch, ticks: Int) -> Bool {
+  if ticks == 0 { return identical(after, before) }
+  (slow, fast) = paces(before, touch)
+  after.open_gates == touch.gates
+    and slow <= after.pace <= fast
+    and after.waiting <= before.waiting
+    and every gate: Gate {
+      has_admitted(before, after, touch, ticks, gate)
+        and has_walked(
+          before.bridge(gate),
+          after.bridge(gate),
+          ticks * stroll,
+          ticks * longest_step,
+        )
+    }
+}
+
+// The pace slides from where it was toward the touch's, unless the touch breaks a silence.
+spec fn paces(before: Pilgrimage, touch: Touch) -> (Pace, Pace) {
+  from = if before.open_gates.is_empty() { touch.pace } else { before.pace }
+  (min(from, touch.pace), max(from, touch.pace))
+}
+
+// A shut gate lets nobody on. Until only the last is left, an open one lets a pilgrim on at each
+// beat, at a rate between those of the two paces, which is exact if they're the same.
+spec fn has_admitted(
+  before: Pilgrimage,
+  after: Pilgrimage,
+  touch: Touch,
+  ticks: Int,
+  gate: Gate,
+) -> Bool {
+  if not touch.gates.has(gate) {
+    return after.bridge(gate).boarded == before.bridge(gate).boarded
+  }
+
+  (slow, fast) = paces(before, touch)
+  after.waiting <= 1
+    or ticks * gate.rate(slow) <= beaten(before, after, gate) <= ticks * gate.rate(fast)
+}
+
+// Counts `spacing` for each pilgrim who has stepped on, and adds the part of a beat that's left
+// over. A gate that breaks a silence has its first beat at once, if nobody is in the way.
+spec fn beaten(before: Pilgrimage, after: Pilgrimage, gate: Gate) -> Int {
+  stepped = after.bridge(gate).boarded - before.bridge(gate).boarded
+  is_at_once = before.open_gates.is_empty() and is_clear(before)
+  start = if is_at_once { spacing } else { before.bridge(gate).phase }
+  stepped * spacing + after.bridge(gate).phase - start
 }

@@ -107,3 +107,9 @@ test "the sound is the same in blocks of any size" (sizes: List<u8>) {
   for size in sizes { joined.append(record_stereo(edit pieces, size)) }
   expect joined == record_stereo(edit whole, joined.size / 2)
 }
+
+test "a held gate keeps its rate while another comes and goes between the blocks" {
+  var instrument = Instrument(Pilgrimage()), block = List.filled(256, F32(0.0))
+  touches = List.filled_by(375, i => Touch { gates: [Gate.h, :a][..1 + i % 2], pace: 26_400 })
+  expect count_one_second(edit instrument, touches, edit block, :h, 26_400) == 440
+}

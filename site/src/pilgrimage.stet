@@ -1,6 +1,6 @@
 // The whole million: who is waiting, who is on which bridge, and who has arrived.
-import ./bridge { Bridge, Place, has_walked, spacing, stroll }
-import ./tuning { Gate, Pace, Rate, fastest_pace, one_a_second, slowest_pace, ticks_per_second }
+import ./bridge { Bridge, Place, has_walked, longest_step, spacing, stroll }
+import ./tuning { Gate, Pace, Rate, one_a_second, slowest_pace, ticks_per_second }
 
 pub const everyone = 1_000_000
 
@@ -28,7 +28,7 @@ pub type Pilgrimage {
   // Nothing moves anyone back, or takes them off a bridge from more than a step short of its end.
   claim every method except [pass] {
     every gate: Gate {
-      has_walked((old self).bridge(gate), @bridge(gate), 0, stroll + gate.rate(fastest_pace))
+      has_walked((old self).bridge(gate), @bridge(gate), 0, longest_step)
     }
   }
 
@@ -62,10 +62,11 @@ pub fn Pilgrimage.direct(edit self, open_gates: [Gate], pace: Pace, is_for_the_l
   claim @open_gates == open_gates and @pace == pace and @is_for_the_last == is_for_the_last
   claim @waiting == old @waiting and @arrived == old @arrived
   claim every gate: Gate { @bridge(gate).walkers == (old self).bridge(gate).walkers }
-  claim if not old @open_gates.is_empty() { identical(@bridges, old @bridges) }
   claim every gate: Gate { @bridge(gate).boarded == (old self).bridge(gate).boarded }
   claim if old @open_gates.is_empty() and not open_gates.is_empty() and is_clear(old self) {
     every gate: Gate { @bridge(gate).phase == spacing }
+  } else {
+    identical(@bridges, old @bridges)
   }
 
   breaks_silence = @open_gates.is_empty() and not open_gates.is_empty()

@@ -1,0 +1,89 @@
+part of instrument
+
+// Plays a second as the audio thread does, with a touch before each block, and returns how many
+// stepped on at one gate. The other gates may do anything. This is only here to be proved.
+pub fn count_one_second(
+  edit instrument: Instrument,
+  touches: [Touch],
+  edit block: [F32],
+  gate: Gate,
+  pace: Pace,
+) -> Int {
+  require touches.size * block.size == 2 * sample_rate
+  require touches.all(touch => touch.pace == pace and touch.gates.has(gate))
+  require instrument.pilgrimage.pace == pace or instrument.pilgrimage.open_gates.is_empty()
+
+  // In any one second at a steady pace, the number who step on is less than one away from the rate.
+  claim if instrument.pilgrimage.waiting > 1 {
+    (result - 1) * one_a_second < gate.rate(pace) < (result + 1) * one_a_second
+  }
+
+  first = instrument.pilgrimage.bridge(gate).boarded
+  spec var ticks = 0
+  for i, touch in touches {
+    invariant ticks >= 0
+      and instrument.played == old instrument.played + i * block.size - ticks * 2 * tick_samples
+    invariant has_held(old instrument.pilgrimage, instrument.pilgrimage, gate, pace, ticks)
+
+    spec before = instrument.pilgrimage
+    spec more = instrument.ticks_to_fill(block.size)
+    instrument.play(touch)
+    instrument.fill(edit block)
+    prove more == 0 or has_admitted(before, instrument.pilgrimage, touch, more, gate)
+    spec ticks += more
+  }
+
+  prove ticks == ticks_per_second
+  instrument.pilgrimage.bridge(gate).boarded - first
+}
+
+// One gate has been open for this many ticks, at a steady pace.
+spec fn has_held(
+  before: Pilgrimage,
+  after: Pilgrimage,
+  gate: Gate,
+  pace: Pace,
+  ticks: Int,
+) -> Bool {
+  if ticks == 0 { return identical(after, before) }
+  after.pace == pace
+    and after.open_gates.has(gate)
+    and (after.waiting <= 1 or beaten(before, after, gate) == ticks * gate.rate(pace))
+}
+
+proof fn plays_on(
+  start: Pilgrimage,
+  before: Pilgrimage,
+  after: Pilgrimage,
+  touch: Touch,
+  ticks: Int,
+) {
+  require ticks >= 0, has_played(start, before, touch, ticks), has_played(before, after, touch, 1)
+
+  claim has_played(start, after, touch, ticks + 1)
+
+  if ticks > 0 {
+    prove every gate: Gate { has_admitted(start, after, touch, ticks + 1, gate) } by {
+      prove has_admitted(start, before, touch, ticks, gate)
+        and has_admitted(before, after, touch, 1, gate)
+      cases gate
+    }
+
+    prove every gate: Gate {
+      has_walked(
+        start.bridge(gate),
+        after.bridge(gate),
+        (ticks + 1) * stroll,
+        (ticks + 1) * longest_step,
+      )
+    } by {
+      walks_add_up(
+        start.bridge(gate),
+        before.bridge(gate),
+        after.bridge(gate),
+        (ticks * stroll, ticks * longest_step),
+        (stroll, longest_step),
+      )
+    }
+  }
+}
