@@ -19,6 +19,8 @@ pub type Instrument {
   played: Size,
 }
   claim 0 < @played <= @stereo.size == 2 * tick_samples
+  claim @timbers.size == Gate.all.size
+  claim every i, timber in @timbers { Int(timber.gate) == i }
   claim every method {
     if is_in_step(old @pilgrimage) { is_in_step(@pilgrimage) }
   }
@@ -36,6 +38,7 @@ pub type Instrument {
 
 pub fn Instrument.new(take pilgrimage: Pilgrimage) -> Instrument {
   claim identical(result.pilgrimage, pilgrimage) and result.touch.gates.is_empty()
+  claim result.is_at_rest()
 
   Instrument {
     touch: Touch { gates: [], pace: pilgrimage.pace },
@@ -58,9 +61,18 @@ pub fn Instrument.fill(edit self, edit block: [F32]) {
   claim @played == old @played + block.size - ticks * 2 * tick_samples
   claim has_played(old @pilgrimage, @pilgrimage, old @touch, ticks)
 
+  // Nobody is spent in silence, and there's no sound until somebody steps on.
+  claim Timber.strike.calls.size == old @pilgrimage.waiting - @pilgrimage.waiting
+  claim if (old self).is_at_rest() and @pilgrimage.waiting == old @pilgrimage.waiting {
+    @is_at_rest() and every sample in block { sample == 0.0 }
+  }
+
   for i, edit sample in block {
     invariant @played == old @played + i - (old self).ticks_to_fill(i) * 2 * tick_samples
     invariant has_played(old @pilgrimage, @pilgrimage, old @touch, (old self).ticks_to_fill(i))
+    invariant if (old self).is_at_rest() and @pilgrimage.waiting == old @pilgrimage.waiting {
+      @is_at_rest() and every earlier in block[..i] { earlier == 0.0 }
+    }
 
     if @played == @stereo.size {
       spec before = @pilgrimage
@@ -76,6 +88,22 @@ pub fn Instrument.fill(edit self, edit block: [F32]) {
 
 fn Instrument.sound_tick(edit self) {
   claim @played == old @played and has_played(old @pilgrimage, @pilgrimage, old @touch, 1)
+
+  // Each footfall strikes the planks once, nothing else does, and every bridge is then heard.
+  claim Timber.strike.calls.size == old @pilgrimage.waiting - @pilgrimage.waiting
+  claim Pilgrimage.tick.calls.size == 1
+  claim before Timber.strike(_, footfall) {
+    last Pilgrimage.tick returned footfalls and footfalls.get(Timber.strike.calls.size) == footfall
+  }
+
+  claim before Timber.strike { Timber.ring never called }
+  claim every gate: Gate {
+    any Timber.ring(timber) returned _ { timber.gate == gate }
+  }
+
+  claim if (old self).is_at_rest() and @pilgrimage.waiting == old @pilgrimage.waiting {
+    @is_at_rest()
+  }
 
   // A note that breaks a silence begins at its pitch, and doesn't slide up to it.
   is_silent = @pilgrimage.open_gates.is_empty()
@@ -99,6 +127,10 @@ fn glide(from: Pace, to: Pace) -> Pace {
   claim result != from or from == to
 
   if from < to { from + (to - from).ceil_div(12) } else { from - (from - to).ceil_div(12) }
+}
+
+spec fn Instrument.is_at_rest(self) -> Bool {
+  @timbers.all(timber => not timber.is_ringing) and @stereo.all(sample => sample == 0.0)
 }
 
 // What's left of the latest tick's sound is used up first.

@@ -62,9 +62,48 @@ test "each pilgrim makes one knock, and walks on in silence" {
   expect instrument.pilgrimage.crossing() == 4
 }
 
+test "at every gate, each pilgrim knocks on their own beat" {
+  // A knock takes about a tenth of a millisecond to be noticed, so the one at 888.9 is at 889.
+  (gate, times) = each(
+    (Gate.a, "0 1000 2000"),
+    (Gate.s, "0 889 1777 2666"),
+    (Gate.d, "0 800 1600 2400"),
+    (Gate.f, "0 750 1500 2250"),
+    (Gate.g, "0 666 1333 2000 2666"),
+    (Gate.h, "0 600 1200 1800 2400"),
+    (Gate.j, "0 533 1066 1600 2133 2666"),
+    (Gate.k, "0 500 1000 1500 2000 2500"),
+  )
+  var instrument = playing([gate], 100), sound = List<F64>()
+  for _ in 0..3 { sound.append(record_second(edit instrument)) }
+  expect knocks(sound).map(time => "{time}").join(" ") == times
+  expect knocks(sound).size == instrument.pilgrimage.crossing()
+}
+
+test "no bridge is left out of a chord, which is just its notes played more softly" (
+  chosen: List<Gate>,
+  pace: Pace,
+) {
+  gates = Gate.all.filter(gate => chosen.has(gate))
+  var chord = playing(gates, pace)
+  var left_over = record_stereo(edit chord, 1000).map(it => F64(it) * F64(gates.size).sqrt())
+  for gate in gates {
+    var note = playing([gate], pace)
+    sound = record_stereo(edit note, 1000)
+    expect sound.any(sample => sample > 0.05)
+    for i, sample in sound { left_over[i] -= F64(sample) }
+  }
+
+  expect left_over.all(sample => sample.abs() < 0.000_001)
+}
+
 test "a note's pitch is the number who stepped on in that second" {
   (gate, pace, hertz) = each(
     (Gate.a, 11_000, 110),
+    (Gate.s, 16_000, 180),
+    (Gate.d, 40_080, 501),
+    (Gate.f, 24_825, 331),
+    (Gate.g, 25_600, 384),
     (Gate.h, 26_400, 440),
     (Gate.j, 40_000, 750),
     (Gate.k, 51_200, 1024),
@@ -99,6 +138,23 @@ test "every pace can be heard, and none clips" {
     peak = record_stereo(edit instrument, 12_000).map(it => F64(it).abs()).max() else 0.0
     expect 0.1 < peak < 0.9
   }
+}
+
+test "no change of chord or pace clips" (moves: List<(List<Gate>, Pace, u8)>) {
+  var instrument = Instrument(Pilgrimage())
+  for (chosen, pace, length) in moves {
+    instrument.play(Touch { gates: Gate.all.filter(gate => chosen.has(gate)), pace })
+    expect record_stereo(edit instrument, 8 * Int(length)).all(sample => sample.abs() < 0.9)
+  }
+}
+
+test "a slide from one end to the other settles within half a second" {
+  (from, to) = each((100, 51_200), (51_200, 100))
+  var instrument = playing([:a], from)
+  _ = record_stereo(edit instrument, 1)
+  instrument.play(Touch { gates: [:a], pace: to })
+  _ = record_stereo(edit instrument, sample_rate / 2)
+  expect instrument.pilgrimage.pace == to
 }
 
 test "the sound is the same in blocks of any size" (sizes: List<u8>) {

@@ -30,14 +30,15 @@ const inaudible = 0.000_000_1
 type Vibration { height: F64 = 0.0, speed: F64 = 0.0 }
 
 pub type Timber {
-  gate: Gate,
+  pub readonly gate: Gate,
   vibrations: List<Vibration>,
   // The push on the planks at each sample of this tick, and at the first of the next.
   forces: List<F64>,
   samples: List<F64>,
   sag: F64 = 0.0,
-  is_ringing: Bool = false,
+  pub readonly is_ringing: Bool = false,
 }
+  claim every method { @gate == old @gate }
 
 pub fn Timber.new(gate: Gate) -> Timber {
   Timber {
@@ -51,6 +52,9 @@ pub fn Timber.new(gate: Gate) -> Timber {
 // A foot seldom lands just on a sample, so its weight is shared between two. Rounding to the nearer
 // one would make high notes rough.
 pub fn Timber.strike(edit self, footfall: Footfall, loudness: F64) {
+  proved require footfall.gate == @gate
+  claim @is_ringing
+
   time = footfall.moment() * F64(tick_samples)
   sample = time.floor().to_int() else panic("a footfall is within its tick")
   lateness = time - time.floor()
@@ -68,6 +72,8 @@ fn weight(footfall: Footfall) -> F64 {
 
 // Adds one tick of sound to `stereo`. `crowd` is how many are stepping on each second.
 pub fn Timber.ring(edit self, crowd: F64, edit stereo: [F64]) {
+  claim if not old @is_ringing { not @is_ringing and identical(stereo, old stereo) }
+
   if not @is_ringing { return }
 
   @samples.fill(0.0)
