@@ -41,6 +41,7 @@ pub fn Bridge.tick(edit self, rate: Rate, allowed: Size) -> Traffic {
   claim @phase == old @phase + rate - beats * spacing
   claim result.newcomers.size == min(beats, allowed)
   claim every i, place in result.newcomers { place == old @phase + rate - (i + 1) * spacing }
+  claim every place in result.newcomers { 0 < place <= rate }
   claim @boarded == old @boarded + result.newcomers.size
   claim @walkers.size == old @walkers.size - result.landed + result.newcomers.size
 
@@ -113,7 +114,11 @@ pub proof fn everyone_gets_across(before: Bridge, after: Bridge, most: Int) {
 
 // Moves everyone forward, and returns how many reached the far bank.
 fn walk(edit walkers: List<Place>, distance: Size) -> Size {
+  proved require every i in 1..walkers.size { walkers[i - 1] > walkers[i] }
+  claim never panics
+
   landed = walkers.find_where(place => place + distance < length) else walkers.size
+  prove every i in landed..walkers.size { walkers[i] + distance < length }
   walkers.remove_range(0, landed)
   for edit place in walkers { place += distance }
   landed

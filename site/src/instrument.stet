@@ -61,6 +61,9 @@ pub fn Instrument.fill(edit self, edit block: [F32]) {
   claim @played == old @played + block.size - ticks * 2 * tick_samples
   claim has_played(old @pilgrimage, @pilgrimage, old @touch, ticks)
 
+  // A panic on the audio thread would end the sound, and stop everyone where they stand.
+  claim never panics
+
   // Nobody is spent in silence, and there's no sound until somebody steps on.
   claim Timber.strike.calls.size == old @pilgrimage.waiting - @pilgrimage.waiting
   claim if (old self).is_at_rest() and @pilgrimage.waiting == old @pilgrimage.waiting {

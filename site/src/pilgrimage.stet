@@ -18,6 +18,7 @@ pub type Pilgrimage {
   claim @bridges.size == Gate.all.size
   // Those waiting, crossing and arrived always total a million.
   claim @waiting + @bridges.sum(bridge => bridge.walkers.size) + @arrived == everyone
+  claim every bridge in @bridges { 0 <= bridge.boarded <= everyone - @waiting }
   // The last pilgrim crosses alone: once nobody is waiting, all of the others have arrived.
   claim if @waiting == 0 { @arrived >= everyone - 1 }
   // However long the crowd's gates stay open, the last pilgrim waits.
@@ -161,6 +162,7 @@ fn Pilgrimage.tick_bridge(edit self, gate: Gate) -> List<Footfall> {
 
   claim keeps_time(old self, self, gate, 1) and walks_on(old self, self, gate, 1)
   claim keeps_beat(old self, self, gate) and admits_the_last(old self, self, gate)
+  claim never panics
 
   rate = @rate(gate)
   allowed = @allowed_through(gate)
@@ -168,6 +170,7 @@ fn Pilgrimage.tick_bridge(edit self, gate: Gate) -> List<Footfall> {
   traffic = @bridges[Int(gate)].tick(rate, allowed)
   @waiting -= traffic.newcomers.size
   @arrived += traffic.landed
+  prove every place in traffic.newcomers { 0 < place <= rate }
   List.filled_by(traffic.newcomers.size, i => Footfall {
     gate,
     number: first + i,

@@ -38,6 +38,8 @@ pub type Timber {
   sag: F64 = 0.0,
   pub readonly is_ringing: Bool = false,
 }
+  claim @vibrations.size == Mode.all.size
+  claim @forces.size == tick_samples + 1 and @samples.size == tick_samples
   claim every method { @gate == old @gate }
 
 pub fn Timber.new(gate: Gate) -> Timber {
@@ -72,6 +74,7 @@ fn weight(footfall: Footfall) -> F64 {
 
 // Adds one tick of sound to `stereo`. `crowd` is how many are stepping on each second.
 pub fn Timber.ring(edit self, crowd: F64, edit stereo: [F64]) {
+  proved require stereo.size == 2 * tick_samples
   claim if not old @is_ringing { not @is_ringing and identical(stereo, old stereo) }
 
   if not @is_ringing { return }
