@@ -4,11 +4,15 @@ import ./gauge { Gauge }
 import ./keyboard { Keyboard }
 import ./cards { TitleCards }
 import ./controls
+import ./performance
 import ./picture { Picture }
 import ./speakers { BrowserSpeakers, Speakers }
 import ./subtitle { Subtitle }
 
 with Speakers = BrowserSpeakers {}
+
+// Nobody is called back from the far bank unless the player has agreed.
+claim before performance.begin_again() { dialog.confirm returned true }
 
 view Page() {
   <main
