@@ -108,8 +108,6 @@ pub proof fn everyone_gets_across(before: Bridge, after: Bridge, most: Int) {
   require has_walked(before, after, 16 * ticks_per_second * stroll, most)
 
   claim after.walkers.size <= after.boarded - before.boarded
-
-  if before.walkers.last() is some(place) { prove place + 16 * ticks_per_second * stroll >= length }
 }
 
 // Moves everyone forward, and returns how many reached the far bank.

@@ -1,6 +1,6 @@
 // Turns the pilgrimage into sound. This runs on the audio thread, where the same ticks that count
 // the pilgrims make the samples, so the count and the sound can't drift apart.
-import ./bridge { has_walked, longest_step, spacing, stroll, walks_add_up }
+import ./bridge { has_walked, longest_step, spacing, stroll }
 import ./pilgrimage { Pilgrimage, is_clear, is_in_step }
 import ./timber { Timber, sample_rate, tick_samples }
 import ./tuning { Gate, Pace, one_a_second, per_second, ticks_per_second }

@@ -89,7 +89,7 @@ pub fn Footfall.moment(self) -> F64 {
   claim 0.0 <= result < 1.0
   claim (result * F64(@rate) + F64(@walked) - F64(@rate)).abs() <= 1e-6
 
-  prove 1e-7 <= F64(@walked) / F64(@rate) <= 1.0 by { cases @walked == @rate }
+  prove 1e-7 <= F64(@walked) / F64(@rate) <= 1.0
   1.0 - F64(@walked) / F64(@rate)
 }
 
@@ -242,8 +242,6 @@ proof fn stays_in_step(before: Pilgrimage, after: Pilgrimage) {
     prove (phase_of_bar(after) - phase_of_bar(before) - before.pace) % spacing == 0
     prove every gate: Gate {
       (after.bridge(gate).phase - gate.beats * phase_of_bar(after)) % spacing == 0
-    } by {
-      cases gate
     }
   }
 }

@@ -25,11 +25,9 @@ pub fn count_one_second(
       and instrument.played == old instrument.played + i * block.size - ticks * 2 * tick_samples
     invariant has_held(old instrument.pilgrimage, instrument.pilgrimage, gate, pace, ticks)
 
-    spec before = instrument.pilgrimage
     spec more = instrument.ticks_to_fill(block.size)
     instrument.play(touch)
     instrument.fill(edit block)
-    prove more == 0 or has_admitted(before, instrument.pilgrimage, touch, more, gate)
     spec ticks += more
   }
 
@@ -61,29 +59,4 @@ proof fn plays_on(
   require ticks >= 0, has_played(start, before, touch, ticks), has_played(before, after, touch, 1)
 
   claim has_played(start, after, touch, ticks + 1)
-
-  if ticks > 0 {
-    prove every gate: Gate { has_admitted(start, after, touch, ticks + 1, gate) } by {
-      prove has_admitted(start, before, touch, ticks, gate)
-        and has_admitted(before, after, touch, 1, gate)
-      cases gate
-    }
-
-    prove every gate: Gate {
-      has_walked(
-        start.bridge(gate),
-        after.bridge(gate),
-        (ticks + 1) * stroll,
-        (ticks + 1) * longest_step,
-      )
-    } by {
-      walks_add_up(
-        start.bridge(gate),
-        before.bridge(gate),
-        after.bridge(gate),
-        (ticks * stroll, ticks * longest_step),
-        (stroll, longest_step),
-      )
-    }
-  }
 }
