@@ -15,7 +15,7 @@ await withEar(async tab => {
 
   // The page is busy from the start of the note until well after the crowd has landed, so it has no
   // chance to shut the gate.
-  await waitUntil(tab, `${tally}[1] > 0`)
+  await waitUntil(tab, `${tally}[0] <= ${crowd}`)
   await tab.evaluate("for (const end = Date.now() + 5000; Date.now() < end; );")
   await hearQuiet(tab, 1)
   await waitForTally(tab, [1, 0, 999_999])

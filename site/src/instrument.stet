@@ -24,6 +24,7 @@ pub type Instrument {
   claim every method {
     if is_in_step(old @pilgrimage) { is_in_step(@pilgrimage) }
   }
+  // Nobody goes back.
   claim every method {
     @pilgrimage.arrived >= old @pilgrimage.arrived
       and @pilgrimage.waiting <= old @pilgrimage.waiting
@@ -146,6 +147,7 @@ spec fn has_played(before: Pilgrimage, after: Pilgrimage, touch: Touch, ticks: I
   if ticks == 0 { return identical(after, before) }
   (slow, fast) = paces(before, touch)
   after.open_gates == touch.gates
+    and after.is_for_the_last == touch.is_for_the_last
     and slow <= after.pace <= fast
     and after.waiting <= before.waiting
     and every gate: Gate {

@@ -49,6 +49,7 @@ spec fn has_held(
     and (after.waiting <= 1 or beaten(before, after, gate) == ticks * gate.rate(pace))
 }
 
+// One more tick of the same touch goes on from where the others left off.
 proof fn plays_on(
   start: Pilgrimage,
   before: Pilgrimage,
