@@ -22,20 +22,29 @@ Hold A and G to hear two against three, and slide up until it's a perfect fifth.
 
 The pilgrims are counted on the audio thread, by the same code that makes the sound. The page shows a copy of that count.
 
-**Proved,** by the claims in `tuning`, `bridge`, `pilgrimage` and `daylight`, for every call that returns:
+**Proved,** by the claims in `tuning`, `bridge`, `pilgrimage`, `timber`, `instrument` and `daylight`. They reach as far as `Instrument.play` and `Instrument.fill`, which are what the audio thread calls.
 
 - Those waiting, crossing and arrived always total a million.
 - Everyone who leaves the near bank makes one footfall, at an open gate, and nothing else makes one.
-- Until only the last pilgrim is left, an open gate lets people on evenly and at exactly its rate. In any second at a steady pace, the number who step on is less than one away from that rate, and the fraction is carried over.
-- The gates' rates are exactly 9:8, 5:4, 4:3, 3:2, 5:3, 15:8 and 2:1 to the first one's, at every pace.
-- Nobody is jostled or falls. People on a bridge keep their distance, never stop or overtake, and leave only by the far end.
-- The last pilgrim can't step on until all of the others have arrived, and the daylight is then full. It never dims as more arrive.
+- Each footfall strikes its own bridge's planks once, and nothing else strikes them. The instrument is exactly silent until somebody steps on.
+- Until only the last pilgrim is left, an open gate lets people on evenly and at exactly its rate. At a steady pace, its footfalls' times are exactly a beat apart, and the number in any second is less than one away from the rate, whatever the other gates do. While the pace slides, the rate is between the old one and the new.
+- The gates' rates are exactly 9:8, 5:4, 4:3, 3:2, 5:3, 15:8 and 2:1 to the first one's, at every pace. While anyone is waiting, their beats stay in step.
+- Nobody is jostled or falls. On every bridge, people keep their distance, never stop or overtake, and leave only by the far end, within 16 seconds.
+- The last pilgrim can't step on until all of the others have arrived, and the page says that the open gates were opened for him. He then takes their first beat, and strolls, in full daylight. That never dims as more arrive.
+- Making the sound never panics.
 
-**Only tested:**
+`app` also proves that "Begin again" waits for a yes. The compiler checks that only `speakers` and `performance` use the browser's sound, and that no markup loads any (package.stet).
 
-- That footfalls become the right sound: one knock for each, silence without them, a pitch equal to the count, and no clipping. `test/listen.mjs` counts the pulses in the built page's real audio, and compares them with its tally. These checks come before the echo, which only repeats the footfalls.
-- That the bridges stay in step with each other, and that the last pilgrim does get across. `slow/million.mjs` plays the whole million in real time, and is run by hand.
-- The controls, the figures, the cards and the picture. Page tests run without sound, on the page's own clock.
+**Only tested,** because the proofs stop here:
+
+| Where a proof stops | What's tested beyond it |
+|-|-|
+| At the strike. No claim says how loud it is, or what samples it becomes | Every gate knocks on its beats, has a pitch equal to its count, and is heard in a chord. The knocks die away and don't clip. See `timber.tests` and `instrument.tests` |
+| At the instrument's samples | In Chromium, each sample that reaches the speakers is the instrument's plus its echo, and nothing else. `test/listen.mjs` counts each gate's pulses there, and compares them with the tally. With the echo, clipping is tried only on those notes and one loud chord |
+| At the touch that the page sends | Page tests try the controls, on the page's own silent clock. On the audio thread, `test/interruptions.mjs` tries a quick tap, a hidden tab and a reload, and `test/finale.mjs` that the last footfall takes a press of its own, even if the page is busy |
+| At the count | Page tests read back the figures, the cards and the picture. `slow/million.mjs` plays the whole million in real time, and is run by hand |
+
+None of these rules relies on a check at run time. Nothing checks that the timber or the echo sounds good.
 
 ## What was decided here
 
@@ -44,7 +53,7 @@ The pilgrims are counted on the audio thread, by the same code that makes the so
 - The gates shut when one pilgrim is left, so that the last footfall takes a press of its own. They also shut when the tab is hidden.
 - Everyone on a bridge is drawn. In a large crowd on a bank, one figure stands for many.
 - A key's rate has no decimal places when it's exactly whole, and is otherwise rounded.
-- Each tab has its own million. A reload keeps the count, and those who were crossing have then arrived.
+- Each tab has its own million. A reload keeps the count that was last shown, and those who were crossing have then arrived. Any who stepped on after that frame are waiting again.
 - If the browser can't make sound, as on a site without https, the page says so and plays in silence.
 - If the device asks for reduced motion, the flicker, the grain and the water are still.
 
