@@ -101,6 +101,11 @@ fn Instrument.sound_tick(edit self) {
   }
 
   claim before Timber.strike { Timber.ring never called }
+  claim before Timber.ring(timber) {
+    last Pilgrimage.tick returned footfalls
+      and every footfall in footfalls { footfall.gate != timber.gate or timber.is_ringing }
+  }
+
   claim every gate: Gate {
     any Timber.ring(timber) returned _ { timber.gate == gate }
   }
