@@ -61,3 +61,12 @@ test "two fingers hold a chord while a third slides, until the touch is interrup
   tab.cancel_touch()
   expect lit_keys(tab) == ""
 }
+
+test "Begin takes a click from a mouse that's still moving" {
+  tab = open_with_arrived(0)
+  tab.point_at("Begin", 20.0, 20.0)
+  tab.pointer_down()
+  tab.point_at("Begin", 26.0, 20.0)
+  tab.pointer_up()
+  expect tab.is_enabled("Gate A")
+}
