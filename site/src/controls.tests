@@ -1,4 +1,4 @@
-import test_tabs { css }
+import test_tabs { BoundingBox, css }
 import ./helpers { NoSpeakers, height_of_octave, lit_keys, open_with_arrived, rates, subtitle }
 import ./speakers { Speakers }
 
@@ -69,4 +69,27 @@ test "Begin takes a click from a mouse that's still moving" {
   tab.point_at("Begin", 26.0, 20.0)
   tab.pointer_up()
   expect tab.is_enabled("Gate A")
+}
+
+// What the page shows after a click, during which the mouse drifts this far.
+fn screen_after_click(button: BoundingBox, drift: F64) -> Text {
+  tab = open_with_arrived(500)
+  (x, y) = (button.x + 5.0, button.y + button.height / 2.0)
+  tab.point_at(css("main"), x, y)
+  tab.pointer_down()
+  tab.point_at(css("main"), x + drift, y)
+  tab.pointer_up()
+  screen = tab.screen()
+  tab.close()
+  screen
+}
+
+test "every button takes a click that begins and ends on it, however far the mouse drifts" {
+  set_time_limit(2m)
+  untouched = open_with_arrived(500)
+  for button in untouched.bounding_boxes(css("button:enabled")) {
+    clicked = screen_after_click(button, 0.0)
+    expect clicked != untouched.screen()
+    expect screen_after_click(button, button.width - 10.0) == clicked
+  }
 }
