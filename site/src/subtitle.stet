@@ -35,7 +35,8 @@ view Lines(headline: Str, hint: Str) {
 
 // This is low in the picture, so that the pointer starts out at a walking pace.
 view Invitation() {
-  <div class="subtitle invitation">
+  // If the picture heard this press, it would take a moving mouse for a drag, and lose the click.
+  <div class="subtitle invitation" on.pointerdown={event.stop_propagation()}>
     <div class="choices">
       <button class="primary" on.click={controls.begin()}>
         if performance.latest.arrived == 0 { "Begin" } else { "Go on" }
