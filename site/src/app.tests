@@ -76,6 +76,21 @@ test "a gate that's held by a key and the pointer stays open until both let go" 
   expect lit_keys(tab) == ""
 }
 
+test "a key that's still held keeps its gate open when the props come out, or after Enter" {
+  tab = open_with_arrived(0)
+  tab.key_down("a")
+  if each(true, false) {
+    tab.press("space")
+    tab.press("space")
+  } else {
+    tab.press_in("Gate A", "enter")
+  }
+
+  expect lit_keys(tab) == "A"
+  tab.key_up("a")
+  expect lit_keys(tab) == ""
+}
+
 test "Escape or hiding the tab shuts the gates, and nobody more is spent" {
   tab = open_with_arrived(0)
   tab.click("Prop open")
