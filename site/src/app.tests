@@ -65,6 +65,16 @@ test "Space props open what's held, and then each press opens or shuts a gate" {
   expect lit_keys(tab) == ""
 }
 
+test "Space props open a gate that the mouse is holding" {
+  tab = open_with_arrived(0)
+  tab.click("Begin")
+  tab.hover("Gate A")
+  tab.pointer_down()
+  tab.press("space")
+  tab.pointer_up()
+  expect lit_keys(tab) == "A"
+}
+
 test "a gate that's held by a key and the pointer stays open until both let go" {
   tab = open_with_arrived(0)
   tab.key_down("a")
