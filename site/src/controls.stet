@@ -48,6 +48,9 @@ pub fn key_down(event: KeyEvent) {
 pub fn key_up(event: KeyEvent) {
   if gate_of(event) is some(gate) { hands.release(:key(gate)) }
 
+  // Otherwise Space would also click a key that the mouse is holding, and undo its own prop.
+  if event.key == " " and page.exists(".key:focus") { event.prevent_default() }
+
   // A Mac doesn't report the keys that were let go while Command was down.
   if event.key == "Meta" {
     for gate in Gate.all { hands.release(:key(gate)) }
@@ -81,13 +84,13 @@ pub fn press_picture(event: PointerEvent) {
 
 pub fn pointer_up(event: PointerEvent) { hands.release(:pointer(event.id)) }
 
-// Enter or a screen reader clicks without holding, and that lets one pilgrim through.
+// Enter or a screen reader clicks without holding, and that counts as the quickest tap.
 pub fn click(event: PointerEvent, gate: Gate) {
   // If the sound has been suspended, a finger can only resume it as it lifts.
   performance.wake()
   if event.click_count == 0 {
-    press(:key(gate), gate)
-    hands.release(:key(gate))
+    press(:click, gate)
+    hands.release(:click)
   }
 }
 

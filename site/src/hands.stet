@@ -7,7 +7,7 @@ import ./tuning { Gate }
 // Two pilgrims a second.
 const walking = 12.0
 
-pub type Holder = key(Gate) | pointer(id: Int)
+pub type Holder = key(Gate) | pointer(id: Int) | click
 
 var held = Map<Holder, Gate>()
 
@@ -45,10 +45,12 @@ pub fn press(holder: Holder, gate: Gate) {
   @is_guided = false
   if @propped.has(gate) {
     @propped.swap_remove(gate)
+    @held.retain((_, other) => other != gate)
     return
   }
 
-  if @is_propping { @propped.add(gate) } else { @held[holder] = gate }
+  @held[holder] = gate
+  if @is_propping { @propped.add(gate) }
   @unheard.add(gate)
 }
 
@@ -60,8 +62,7 @@ pub fn mark_heard(gates: [Gate]) {
 
 pub fn toggle_propping() {
   @is_propping = not @is_propping
-  @propped = Set.of(@held.values())
-  @held = Map()
+  @propped = if @is_propping { Set.of(@held.values()) } else { Set() }
 }
 
 pub fn shut_gates() {
