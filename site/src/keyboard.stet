@@ -19,6 +19,10 @@ pub view Keyboard() {
       <p class="silent" role="status">
         "This browser can't make sound here, so they cross in silence."
       </p>
+    } else if performance.is_paused {
+      <p class="silent" role="status">
+        "The browser has paused the sound, so they wait. Open a gate to go on."
+      </p>
     }
   </footer>
 }

@@ -14,6 +14,7 @@ const saved_key = "departed"
 pub var latest = Pilgrimage(arrived: saved_count() else 0)
 pub var has_begun = false
 pub var is_silent = false
+pub var is_paused = false
 
 var output: Output? = none
 
@@ -37,6 +38,19 @@ action resume() {
 
   if @output is some(output) and output.context.state != :running {
     await output.context.resume() catch _ {}
+  }
+}
+
+// While the browser has the sound suspended, nobody moves. It has to stay that way from one look to
+// the next, since even an ordinary start takes a moment.
+task watch_for_pauses {
+  run while @output is not none
+
+  context = @output?.context else panic("this runs only while there's an output")
+  loop {
+    was_running = context.state == :running
+    await sleep(1s)
+    @is_paused = not was_running and context.state != :running
   }
 }
 
