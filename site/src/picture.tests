@@ -75,3 +75,21 @@ test "beginning again clears the far bank" {
   wait(100ms)
   expect not is_crowded(tab, "#far-bank", 0.47) and is_crowded(tab, "#near-bank", 0.98)
 }
+
+// A row of pixels across the water and the bridges.
+fn river_row(tab: BrowserTab) -> List<TestColor> {
+  y = 0.65 * stage_of(tab).height
+  List.filled_by(40, i => tab.color_at(css("#river"), F64(150 + 3 * i), y))
+}
+
+test "the water stops if reduced motion is turned on while the page is open" {
+  tab = open_with_arrived(0, pixel_ratio: 1.0)
+  tab.set_reduced_motion(false)
+  tab.reload()
+  wait(200ms)
+  tab.set_reduced_motion(true)
+  wait(200ms)
+  row = river_row(tab)
+  wait(300ms)
+  expect river_row(tab) == row
+}
