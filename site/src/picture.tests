@@ -93,3 +93,22 @@ test "the water stops if reduced motion is turned on while the page is open" {
   wait(300ms)
   expect river_row(tab) == row
 }
+
+test "after any change of the device, the river looks as it would on a fresh page" {
+  set_time_limit(2m)
+  (width, pixel_ratio, is_still) = each((900, 1.0, true), (1280, 0.25, true), (1280, 1.0, false))
+  tab = open_with_arrived(0)
+  tab.resize(width, 800, pixel_ratio: pixel_ratio)
+  tab.set_reduced_motion(is_still)
+  tab.reload()
+  wait(200ms)
+  before = river_row(tab)
+
+  tab.resize(1280, 800, pixel_ratio: 1.0)
+  tab.set_reduced_motion(true)
+  wait(300ms)
+  after = river_row(tab)
+  tab.reload()
+  wait(200ms)
+  expect after == river_row(tab) and after != before
+}
