@@ -28,7 +28,7 @@ pub view Picture() {
     role="img"
     aria-label="Eight floating bridges cross a wide river, toward a hill with temples."
     style.--gloom={1.0 - @light}
-    on.mount={ResizeObserver(_ => measure(element)).observe(element)}
+    on.mount={await keep_measuring(element)}
   >
     <canvas id="landscape"></canvas>
     <div class="tinted">
@@ -38,6 +38,16 @@ pub view Picture() {
     </div>
     <div class="film"></div>
   </div>
+}
+
+// Moving the window to another screen can change its pixel ratio and not its size.
+fn keep_measuring(element: HTMLElement) {
+  ResizeObserver(_ => measure(element)).observe(element)
+  loop {
+    ratio = window.device_pixel_ratio
+    _ = await Window.next_frame()
+    if window.device_pixel_ratio != ratio { measure(element) }
+  }
 }
 
 fn measure(element: HTMLElement) {
@@ -70,10 +80,10 @@ task paint_river {
 
   size = @stage else return
   pen = fresh_pen(document.element("canvas#river"), size) else return
-  is_still = Window.matches_media("(prefers-reduced-motion: reduce)")
   figures = await paint_figures(size.stature() * size.sharpness)
   var openings = List.filled(Gate.all.size, 0.0), now = 0.0, elapsed = 0.0
   loop {
+    is_still = Window.matches_media("(prefers-reduced-motion: reduce)")
     seconds = if is_still { 0.0 } else { now / 1000.0 }
     pen.clear_rect(0, 0, size.width, size.height)
     water.draw_glints(pen, size, @light, seconds)

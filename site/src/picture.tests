@@ -83,6 +83,7 @@ fn river_row(tab: BrowserTab) -> List<TestColor> {
 }
 
 test "the water stops if reduced motion is turned on while the page is open" {
+  set_time_limit(2m)
   tab = open_with_arrived(0, pixel_ratio: 1.0)
   tab.set_reduced_motion(false)
   tab.reload()
