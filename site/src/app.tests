@@ -162,7 +162,7 @@ test "beginning again asks first, and then calls everyone back" {
 }
 
 test "the page fits a phone either way up" {
-  (width, height) = each((360, 640), (844, 390))
+  (width, height) = each((360, 640), (844, 390), (667, 320))
   tab = open_with_arrived(0)
   tab.resize(width, height)
   expect not tab.overflows_horizontally(css("html"))
