@@ -171,6 +171,26 @@ test "the page fits a phone either way up" {
   expect button.y + button.height <= F64(height)
 }
 
+test "in a window of any size, every button is in view, and none covers a card" {
+  set_time_limit(2m)
+  tab = open_with_arrived(each(0, 999_999))
+  for width in [320, 400, 490, 720, 1000, 1400] {
+    for height in 200..=520 by 20 {
+      tab.resize(width, height, pixel_ratio: 0.25)
+      for box in tab.bounding_boxes(css("button")) {
+        expect 0.0 <= box.x and box.x + box.width <= F64(width)
+        expect 0.0 <= box.y and box.y + box.height <= F64(height)
+      }
+
+      // In the very shortest, the card may be left out.
+      if height >= 300 or tab.is_visible(css(".title-card")) {
+        expect not tab.bounding_box(css(".title-card"))
+          .overlaps(tab.bounding_box(css(".invitation")))
+      }
+    }
+  }
+}
+
 test "a tab that was hidden overnight finds that its walkers have arrived" {
   tab = open_with_arrived(0)
   tab.key_down("a")
