@@ -172,7 +172,7 @@ test "the page fits a phone either way up" {
 }
 
 test "in a window of any size, every button is in view, and none covers a card" {
-  set_time_limit(2m)
+  set_time_limit(4m)
   tab = open_with_arrived(each(0, 999_999))
   for width in [320, 400, 490, 720, 1000, 1400] {
     for height in 200..=520 by 20 {

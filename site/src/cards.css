@@ -53,6 +53,22 @@ h1 {
 h2 { font-size: 1.5em; letter-spacing: 0.03em; }
 p { color: #d0c7b4; font-size: 1.05em; font-style: italic; }
 
+/* As the picture gets shorter, the cards make room for the buttons below them. */
+@container (max-height: 260px) or ((max-width: 480px) and (max-height: 350px)) {
+  .opening { padding-block: 1.2em; }
+  .opening h1 { margin: 0; font-size: 1.3em; }
+  .opening p { display: none; }
+}
+
+@container (max-height: 210px) {
+  .above-buttons .title-card { padding-block: 1em; }
+  .above-buttons p { display: none; }
+}
+
+@container (max-height: 110px) {
+  .above-buttons { display: none; }
+}
+
 @keyframes appear { from { opacity: 0; } }
 
 @keyframes pass {

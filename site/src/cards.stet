@@ -22,7 +22,7 @@ action show_milestone() {
 }
 
 pub view TitleCards() {
-  <div class="cards" role="status">
+  <div class="cards" class.above-buttons={not performance.has_begun} role="status">
     if story.finale(performance.latest) is some(card) {
       <TitleCard key={card.title} card={card} is_passing={false}/>
     } else if not performance.has_begun {

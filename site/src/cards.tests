@@ -71,3 +71,10 @@ test "beginning again leaves the finale behind" {
   wait(100ms)
   expect tally(tab) == ["1,000,000", "0", "0"] and card_titles(tab) == ["A Million Footsteps"]
 }
+
+test "once the buttons have gone, a short window shows the whole card" {
+  tab = open_with_arrived(999_999)
+  tab.resize(667, 320, pixel_ratio: 0.25)
+  tab.click("Go on")
+  expect tab.is_visible("Open a gate, once more.")
+}

@@ -18,3 +18,9 @@ p { margin: 0; line-height: 1.25; text-wrap: balance; }
 .invitation { bottom: 6cqh; padding: 0.9rem 1.2rem 0.7rem; background: var(--night); cursor: default; }
 .choices { display: flex; gap: 0.6rem; margin-bottom: 0.6rem; }
 .choices button { flex: 1; min-height: 2.7rem; font-size: 1.1rem; }
+
+@container (max-height: 175px) {
+  .invitation { padding: 0.2rem; }
+  .invitation .hint { display: none; }
+  .choices { margin: 0; }
+}
