@@ -1,9 +1,9 @@
 // Turns the pilgrimage into sound. This runs on the audio thread, where the same ticks that count
 // the pilgrims make the samples, so the count and the sound can't drift apart.
-import ./bridge { has_walked, longest_step, spacing, stroll }
-import ./pilgrimage { Pilgrimage, is_clear, is_in_step }
+import ./bridge { has_walked, spacing, stroll }
+import ./pilgrimage { Pilgrimage, everyone, is_clear, is_clear_when_empty, is_in_step }
 import ./timber { Timber, sample_rate, tick_samples }
-import ./tuning { Gate, Pace, one_a_second, per_second, ticks_per_second }
+import ./tuning { Gate, Pace, one_a_second, per_second, slowest_pace, ticks_per_second }
 
 part proofs/instrument
 
@@ -117,7 +117,12 @@ fn Instrument.sound_tick(edit self) {
   // A note that breaks a silence begins at its pitch, and doesn't slide up to it.
   is_silent = @pilgrimage.open_gates.is_empty()
   pace = if is_silent { @touch.pace } else { glide(@pilgrimage.pace, @touch.pace) }
+  proof is_clear_when_empty(@pilgrimage)
   @pilgrimage.direct(@touch.gates, pace, is_for_the_last: @touch.is_for_the_last)
+  prove if calls_the_last(old @pilgrimage, @touch) {
+    @pilgrimage.open_gates.has(@touch.gates[0])
+      and @pilgrimage.bridge(@touch.gates[0]).phase == spacing
+  }
 
   // The more gates are open, the more softly everyone treads, so that a chord doesn't clip.
   for footfall in @pilgrimage.tick() {
@@ -155,15 +160,25 @@ spec fn has_played(before: Pilgrimage, after: Pilgrimage, touch: Touch, ticks: I
     and after.is_for_the_last == touch.is_for_the_last
     and slow <= after.pace <= fast
     and after.waiting <= before.waiting
+    and (after.waiting == 0 or not calls_the_last(before, touch))
     and every gate: Gate {
       has_admitted(before, after, touch, ticks, gate)
         and has_walked(
           before.bridge(gate),
           after.bridge(gate),
           ticks * stroll,
-          ticks * longest_step,
+          ticks * (stroll + gate.rate(if before.waiting == 0 { slowest_pace } else { fast })),
         )
     }
+}
+
+// All of the others are across, and this touch breaks the silence for him.
+spec fn calls_the_last(before: Pilgrimage, touch: Touch) -> Bool {
+  before.waiting == 1
+    and before.arrived == everyone - 1
+    and before.open_gates.is_empty()
+    and touch.is_for_the_last
+    and not touch.gates.is_empty()
 }
 
 // The pace slides from where it was toward the touch's, unless the touch breaks a silence.
