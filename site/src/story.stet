@@ -43,3 +43,17 @@ expect milestone(999)?.title == "A hundred have crossed."
 expect milestone(1000)?.title == "A thousand have crossed."
 expect milestones == milestones.sorted()
 expect finale(Pilgrimage(arrived: everyone - 2)) is none
+
+test "each card comes at just the count that it gives" {
+  in_words = [
+    (1, "The first"), (100, "A hundred"), (1000, "A thousand"), (10_000, "Ten thousand"),
+    (25_000, "Twenty-five thousand"), (50_000, "Fifty thousand"), (100_000, "A hundred thousand"),
+    (250_000, "A quarter of a million"), (500_000, "Half a million"), (750_000, "Three quarters"),
+    (900_000, "Nine hundred thousand"),
+  ]
+  for (count, title, _) in milestones {
+    number = in_words.first_where(it => it.0 == count).map(it => "{it.1}") else count.with_commas()
+    expect title.starts_with("{number} ha")
+    expect milestone(count)?.title == title and milestone(count - 1)?.title != title
+  }
+}

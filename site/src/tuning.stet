@@ -53,3 +53,10 @@ pub proof fn ratios_are_exact(pace: Pace) {
 expect per_second(Gate.a.rate(200)) == 2.0
 expect per_second(Gate.g.rate(200)) == 3.0
 expect per_second(Gate.k.rate(fastest_pace)) == 1024.0
+
+test "the ratio that's written on each key is its gate's" {
+  for gate in Gate.all {
+    common = gate.beats.gcd(Gate.a.beats)
+    expect gate.ratio == "{gate.beats / common}:{Gate.a.beats / common}"
+  }
+}
