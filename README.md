@@ -12,7 +12,7 @@ It's written in Stet, whose pages are experimental. It has been tried only in Ch
 |-|-|
 | Open a gate | Hold **A S D F G H J K**, or a key on the screen. If no gate is open, pressing on a bridge works too |
 | Thicken or thin the stream | Slide the pointer or a finger up or down the picture. **↑ ↓** move by a semitone, and **Page Up** and **Page Down** by an octave |
-| Leave gates open | Press **Space** or **Prop open**. Each press then opens or shuts a gate |
+| Leave gates open | Press **Space** or **Prop open**. Each press of a key then opens or shuts its gate |
 | Shut them all | Press **Escape** |
 | Hear what it can do | Press **Listen**, for a one-minute piece that spends real pilgrims |
 
@@ -22,7 +22,7 @@ Hold A and G to hear two against three, and slide up until it's a perfect fifth.
 
 The pilgrims are counted on the audio thread, by the same code that makes the sound. The page shows a copy of that count.
 
-**Proved,** by the claims in `tuning`, `bridge`, `pilgrimage`, `timber`, `instrument` and `daylight`. They reach as far as `Instrument.play` and `Instrument.fill`, which are what the audio thread calls.
+**Proved,** by the claims in `tuning`, `bridge`, `pilgrimage`, `timber`, `instrument` and `daylight`. They reach as far as `Instrument.play` and `Instrument.fill`, which are what the audio thread calls. Only a footfall's exact time is claimed of the `Pilgrimage` that the instrument plays.
 
 - Those waiting, crossing and arrived always total a million.
 - Everyone who leaves the near bank makes one footfall, at an open gate, and nothing else makes one.
@@ -30,7 +30,7 @@ The pilgrims are counted on the audio thread, by the same code that makes the so
 - Until only the last pilgrim is left, an open gate lets people on evenly and at exactly its rate. At a steady pace, its footfalls' times are exactly a beat apart, and the number in any second is less than one away from the rate, whatever the other gates do. While the pace slides, the rate is between the old one and the new.
 - The gates' rates are exactly 9:8, 5:4, 4:3, 3:2, 5:3, 15:8 and 2:1 to the first one's, at every pace. While anyone is waiting, their beats stay in step.
 - Nobody is jostled or falls. On every bridge, people keep their distance, never stop or overtake, and leave only by the far end, within 16 seconds.
-- The last pilgrim can't step on until all of the others have arrived, and the page says that the open gates were opened for him. He then takes their first beat, and strolls, in full daylight. That never dims as more arrive.
+- The last pilgrim can't step on until all of the others have arrived, and the page says that the open gates were opened for him. A press then lets him on at once, and he strolls, in full daylight. That never dims as more arrive.
 - Making the sound never panics.
 
 `app` also proves that "Begin again" waits for a yes. The compiler checks that only `speakers` and `performance` use the browser's sound, and that no markup loads any (package.stet).
@@ -40,8 +40,8 @@ The pilgrims are counted on the audio thread, by the same code that makes the so
 | Where a proof stops | What's tested beyond it |
 |-|-|
 | At the strike. No claim says how loud it is, or what samples it becomes | Every gate knocks on its beats, has a pitch equal to its count, and is heard in a chord. The knocks die away and don't clip. See `timber.tests` and `instrument.tests` |
-| At the instrument's samples | In Chromium, each sample that reaches the speakers is the instrument's plus its echo, and nothing else. `test/listen.mjs` counts each gate's pulses there, and compares them with the tally. With the echo, clipping is tried only on those notes and one loud chord |
-| At the touch that the page sends | Page tests try the controls, on the page's own silent clock. On the audio thread, `test/interruptions.mjs` tries a quick tap, a hidden tab and a reload, and `test/finale.mjs` that the last footfall takes a press of its own, even if the page is busy |
+| At the instrument's samples | In Chromium, each sample that reaches the speakers is the instrument's plus its echo, and nothing else. `test/listen.mjs` counts each gate's pulses there, and compares them with the tally. With the echo, clipping is tried only on those notes and one loud chord. `test/silence.mjs` tries a browser that has no sound, or pauses it |
+| At the touch that the page sends | Page tests try the controls, with long runs of presses, on the page's own silent clock. On the audio thread, `test/interruptions.mjs` tries a quick tap, a hidden tab and a reload, and `test/finale.mjs` that the last footfall takes a press of its own, even if the page is busy |
 | At the count | Page tests read back the figures, the cards and the picture. `slow/million.mjs` plays the whole million in real time, and is run by hand |
 
 None of these rules relies on a check at run time. Nothing checks that the timber or the echo sounds good.
@@ -49,12 +49,14 @@ None of these rules relies on a check at run time. Nothing checks that the timbe
 ## What was decided here
 
 - A gate that breaks a silence sounds at once, unless someone stepped on in the last thirtieth of a second or so. One that joins other gates waits for its beat, so a short tap at a slow pace may let nobody through.
-- A thicker stream walks faster, so that everyone has room. The last pilgrim always strolls.
-- The gates shut when one pilgrim is left, so that the last footfall takes a press of its own. They also shut when the tab is hidden.
+- Everyone walks faster as the pace rises, so that a thick stream has room. That goes for a bridge whose gate is shut too. The last pilgrim always strolls.
+- The gates shut when one pilgrim is left, so that the last footfall takes a press of its own. If that comes early and is held or propped, he goes once the others have landed. The gates also shut when the tab is hidden.
 - Everyone on a bridge is drawn. In a large crowd on a bank, one figure stands for many.
 - A key's rate has no decimal places when it's exactly whole, and is otherwise rounded.
-- Each tab has its own million. A reload keeps the count that was last shown, and those who were crossing have then arrived. Any who stepped on after that frame are waiting again.
-- If the browser can't make sound, as on a site without https, the page says so and plays in silence.
+- Each tab has its own million, and a new tab starts afresh. A reload keeps the count that was last shown, and those who were crossing have then arrived. Any who stepped on after that frame are waiting again.
+- If the browser can't make sound, as on a site without https, the page says so and plays in silence. If it only pauses the sound, the page says that, and everyone stands still until it resumes.
+- Keys are known by where they are, so on a keyboard that isn't QWERTY, the gates are the first eight keys of the middle row, whatever their letters.
+- In a short window, the first screen leaves out words to make room for its buttons.
 - If the device asks for reduced motion, the flicker, the grain and the water are still.
 
 ## The code

@@ -44,7 +44,7 @@ await withEar(async tab => {
   footfalls = await checkNote(tab, "KeyD", "320.0", blur)
   await waitForTally(tab, [1_000_000 - footfalls, 0, footfalls])
 
-  // This was the loudest in a search of every chord at 37 paces, so it's the likeliest to clip.
+  // This is the loudest chord, and near its loudest pace, so it's the likeliest to clip.
   await moveOctaves(tab, -3)
   for (const letter of "GHJK") await tab.key("keyDown", `Key${letter}`)
   await listenUntil(tab, `it.seconds > ${(await heard(tab)).seconds + 3}`)

@@ -15,7 +15,7 @@ var held = Map<Holder, Gate>()
 pub var is_propping = false
 var propped = Set<Gate>()
 
-// A gate stays open until the instrument has noticed it, so that even the quickest tap is heard.
+// A gate stays open until the instrument has noticed it, so that even the quickest tap counts.
 var unheard = Set<Gate>()
 
 // While a recital is playing, it chooses the gates and sets the dial.
