@@ -1,7 +1,7 @@
 // Turns the pilgrimage into sound. This runs on the audio thread, where the same ticks that count
 // the pilgrims make the samples, so the count and the sound can't drift apart.
 import ./bridge { has_walked, spacing, stroll }
-import ./pilgrimage { Pilgrimage, everyone, is_clear, is_clear_when_empty, is_in_step }
+import ./pilgrimage { Pilgrimage, everyone, is_clear, is_in_step }
 import ./timber { Timber, sample_rate, tick_samples }
 import ./tuning { Gate, Pace, one_a_second, per_second, slowest_pace, ticks_per_second }
 
@@ -117,7 +117,6 @@ fn Instrument.sound_tick(edit self) {
   // A note that breaks a silence begins at its pitch, and doesn't slide up to it.
   is_silent = @pilgrimage.open_gates.is_empty()
   pace = if is_silent { @touch.pace } else { glide(@pilgrimage.pace, @touch.pace) }
-  proof is_clear_when_empty(@pilgrimage)
   @pilgrimage.direct(@touch.gates, pace, is_for_the_last: @touch.is_for_the_last)
   prove if calls_the_last(old @pilgrimage, @touch) {
     @pilgrimage.open_gates.has(@touch.gates[0])

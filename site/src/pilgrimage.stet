@@ -205,10 +205,6 @@ pub spec fn is_clear(pilgrimage: Pilgrimage) -> Bool {
   }
 }
 
-pub proof fn is_clear_when_empty(pilgrimage: Pilgrimage) {
-  claim if pilgrimage.waiting + pilgrimage.arrived == everyone { is_clear(pilgrimage) }
-}
-
 // Once the others are across, the last pilgrim takes the first beat at a gate that's open for him.
 spec fn admits_the_last(before: Pilgrimage, after: Pilgrimage, gate: Gate) -> Bool {
   is_due = before.bridge(gate).phase + gate.rate(before.pace) > spacing
