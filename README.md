@@ -30,7 +30,7 @@ The pilgrims are counted on the audio thread, by the same code that makes the so
 - Until only the last pilgrim is left, an open gate lets people on evenly and at exactly its rate. At a steady pace, its footfalls' times are exactly a beat apart, and the number in any second is less than one away from the rate, whatever the other gates do. While the pace slides, the rate is between the old one and the new.
 - The gates' rates are exactly 9:8, 5:4, 4:3, 3:2, 5:3, 15:8 and 2:1 to the first one's, at every pace. While anyone is waiting, their beats stay in step.
 - Nobody is jostled or falls. On every bridge, people keep their distance, never stop or overtake, and leave only by the far end, within 16 seconds.
-- The last pilgrim can't step on until all of the others have arrived, and the page says that the open gates were opened for him. A press then lets him on at once, and he strolls, in full daylight. That never dims as more arrive.
+- The last pilgrim can't step on until all of the others have arrived, and the page says that the open gates were opened for him. A press that then breaks the silence lets him on at once, and he strolls, in full daylight. That never dims as more arrive.
 - Making the sound never panics.
 
 `app` also proves that "Begin again" waits for a yes. The compiler checks that only `speakers` and `performance` use the browser's sound, and that no markup loads any (package.stet).
