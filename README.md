@@ -46,16 +46,29 @@ The pilgrims are counted on the audio thread, by the same code that makes the so
 
 None of these rules relies on a check at run time. Nothing checks that the timber or the echo sounds good.
 
+## Keeping the count
+
+- A new tab starts from the device's count, and those who were crossing have then arrived. If that count is missing, unreadable or impossible, the tab starts afresh.
+- Whenever someone steps on, that tab's count becomes the device's if it's further on.
+- Only a confirmed **Begin again** lowers the device's count, to none. Opening, reloading or closing a tab never changes it.
+- A tab that's open, or is reloaded, keeps its own count, whatever other tabs do.
+- If the browser refuses storage, the page still plays.
+
+## Limits
+
+- A reload, or a closed tab, may send back those who stepped on after the last frame.
+- A gate that joins others waits for its beat, so a short tap at a slow pace may let nobody through.
+- Everyone walks faster as the pace rises, even on a bridge whose gate is shut, and drawn figures may overlap in a thick stream. The last pilgrim always strolls.
+- An early press that's held or propped sends the last pilgrim once the rest have landed.
+- The keyboard sets whole semitones, and its keys go by position. On a keyboard that isn't QWERTY, the gates are the first eight keys of the middle row, whatever their letters.
+
 ## What was decided here
 
-- A gate that breaks a silence sounds at once, unless someone stepped on in the last thirtieth of a second or so. One that joins other gates waits for its beat, so a short tap at a slow pace may let nobody through.
-- Everyone walks faster as the pace rises, so that a thick stream has room. That goes for a bridge whose gate is shut too. The last pilgrim always strolls.
-- The gates shut when one pilgrim is left, so that the last footfall takes a press of its own. If that comes early and is held or propped, he goes once the others have landed. The gates also shut when the tab is hidden.
+- A gate that breaks a silence sounds at once, unless someone stepped on in the last thirtieth of a second or so.
+- The gates shut when one pilgrim is left, so that the last footfall takes a press of its own. They also shut when the tab is hidden.
 - Everyone on a bridge is drawn. In a large crowd on a bank, one figure stands for many.
 - A key's rate has no decimal places when it's exactly whole, and is otherwise rounded.
-- Each tab has its own million, and a new tab starts afresh. A reload keeps the count that was last shown, and those who were crossing have then arrived. Any who stepped on after that frame are waiting again.
 - If the browser can't make sound, as on a site without https, the page says so and plays in silence. If it only pauses the sound, the page says that, and everyone stands still until it resumes.
-- Keys are known by where they are, so on a keyboard that isn't QWERTY, the gates are the first eight keys of the middle row, whatever their letters.
 - In a short window, the first screen leaves out words to make room for its buttons.
 - If the device asks for reduced motion, the flicker, the grain and the water are still.
 
