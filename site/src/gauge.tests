@@ -1,5 +1,6 @@
-import test_tabs { css, wait }
-import ./helpers { NoSpeakers, height_of_octave, open_with_arrived, rates, tally }
+import random
+import test_tabs { BrowserTab, css, wait }
+import ./helpers { NoSpeakers, height_of_octave, lit_keys, open_with_arrived, rates, tally }
 import ./speakers { Speakers }
 
 with test_tabs, Speakers = NoSpeakers {}
@@ -14,4 +15,70 @@ test "on a phone, a finger sets the pace on the gauge and spends nobody" {
   tab.finger_up()
   wait(200ms)
   expect tally(tab) == ["1,000,000", "0", "0"] and rates(tab)[0] == "256"
+}
+
+type Pointer = mouse | finger
+
+fn Pointer.press(self, tab: BrowserTab, x: F64, y: F64) {
+  if self == :finger {
+    tab.finger_down(css(".screen"), x, y)
+  } else {
+    tab.point_at(css(".screen"), x, y)
+    tab.pointer_down()
+  }
+}
+
+fn Pointer.drag(self, tab: BrowserTab, x: F64, y: F64) {
+  screen = css(".screen")
+  if self == :finger { tab.finger_move(screen, x, y) } else { tab.point_at(screen, x, y) }
+}
+
+fn Pointer.lift(self, tab: BrowserTab) {
+  if self == :finger { tab.finger_up() } else { tab.pointer_up() }
+}
+
+test "any press on the gauge sets the pace wherever it's dragged, and leaves the gates alone" {
+  set_time_limit(3m)
+  (width, height) = each((1280, 800), (390, 800), (667, 320))
+  tab = open_with_arrived(0)
+  tab.resize(width, height, pixel_ratio: 0.25)
+  tab.click("Begin")
+  tab.press("space")
+  gauge = tab.bounding_box(css("#gauge"))
+  var rng = random.new(width)
+
+  // With the props in, a gate that opened even for a moment would stay lit.
+  for open in ["", "G"] {
+    if open == "G" { tab.press("g") }
+    for pointer in Pointer.all {
+      // The gauge's shade runs on past its marks, to both edges of the picture.
+      for y in [1.0, gauge.height * rng.float(), tab.bounding_box(css(".screen")).height - 1.0] {
+        pointer.press(tab, gauge.x + 1.0 + (gauge.width - 2.0) * rng.float(), y)
+        expect lit_keys(tab) == open
+        octave = rng.below(10)
+        pointer.drag(tab, F64(width) * rng.float(), height_of_octave(tab, octave))
+        pointer.lift(tab)
+        expect lit_keys(tab) == open and rates(tab)[0] == "{1 << octave}"
+      }
+    }
+
+    wait(200ms)
+    expect (tally(tab)[0] == "1,000,000") == (open == "")
+  }
+}
+
+test "during Listen, a press on the gauge does nothing" {
+  pointer = each(Pointer.mouse, Pointer.finger)
+  tab = open_with_arrived(0)
+  tab.set_frame_rate(2)
+  tab.click("Begin")
+  tab.click("Listen")
+  wait(1s)
+  pointer.press(tab, 1260.0, height_of_octave(tab, 8))
+  expect lit_keys(tab) == "A" and rates(tab)[0] == "2"
+  pointer.drag(tab, 600.0, height_of_octave(tab, 6))
+  pointer.lift(tab)
+  expect lit_keys(tab) == "A" and rates(tab)[0] == "2"
+  wait(3s)
+  expect lit_keys(tab) == "AG" and rates(tab)[0] == "2"
 }
