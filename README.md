@@ -12,6 +12,7 @@ It's written in Stet, whose pages are experimental. It has been tried only in Ch
 |-|-|
 | Open a gate | Hold **A S D F G H J K**, or a key on the screen. If no gate is open, pressing on a bridge works too |
 | Thicken or thin the stream | Slide the pointer or a finger up or down the picture. **↑ ↓** move by a semitone, and **Page Up** and **Page Down** by an octave |
+| Set the pace for free | Press or drag the gauge at the right, which opens no gate. During Listen it does nothing |
 | Leave gates open | Press **Space** or **Prop open**. Each press of a key then opens or shuts its gate |
 | Shut them all | Press **Escape** |
 | Hear what it can do | Press **Listen**, for a one-minute piece that spends real pilgrims |

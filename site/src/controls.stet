@@ -71,6 +71,12 @@ pub fn slide(event: PointerEvent) {
   }
 }
 
+// The gauge lies on the picture, which would take this press for one on a bridge.
+pub fn press_gauge(event: PointerEvent) {
+  event.stop_propagation()
+  slide(event)
+}
+
 // A press on the picture holds the nearest bridge's gate, unless it has come to bend a note that's
 // already sounding.
 pub fn press_picture(event: PointerEvent) {

@@ -1,4 +1,5 @@
-// The scale up the side of the picture, which shows where the dial is set.
+// The scale up the side of the picture, which shows the dial and sets it.
+import ./controls
 import ./dial
 import ./hands
 import ./harmony { Register }
@@ -17,6 +18,9 @@ pub view Gauge() {
     aria-valuemax={dial.top}
     aria-valuenow={hands.setting.round()}
     aria-valuetext="{rate_text(Gate.a.rate(hands.touch.pace))} a second at the first gate"
+    on.pointerdown={controls.press_gauge(event)}
+    // Having this handler keeps the drag going when the pointer strays off the gauge.
+    on.pointermove={}
   >
     for octave in 0..=dial.octaves {
       <span class="octave" style.bottom="{percent(12.0 * F64(octave))}%">"{1 << octave}"</span>
