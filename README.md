@@ -13,11 +13,14 @@ It's written in Stet, whose pages are experimental. It has been tried only in Ch
 | Open a gate | Hold **A S D F G H J K**, or a key on the screen. If no gate is open, pressing on a bridge works too |
 | Thicken or thin the stream | Slide the pointer or a finger up or down the picture. **↑ ↓** move by a semitone, and **Page Up** and **Page Down** by an octave |
 | Set the pace for free | Press or drag the gauge at the right, which opens no gate. During Listen it does nothing |
+| Let the pace follow the pointer again | Press **Pace held**, or press on the picture |
 | Leave gates open | Press **Space** or **Prop open**. Each press of a key then opens or shuts its gate |
 | Shut them all | Press **Escape** |
 | Hear what it can do | Press **Listen**, for a one-minute piece that spends real pilgrims |
 
 Hold A and G to hear two against three, and slide up until it's a perfect fifth. The gates make a major scale in just intonation, and the first lets through from 1 to 512 pilgrims a second. A three-note chord at 256 lasts about 17 minutes. All eight gates at the top take under three.
+
+A pace that's set on the gauge, or by the arrow or Page keys, is *held*. A pointer that only passes over then leaves it alone, and so does one that's dragged up from a key, so a mouse can play a tune. **Pace held** shows until the pace is freed, by that button, a press on the picture, Listen or a confirmed Begin again. Escape doesn't free it, and the page opens with it free.
 
 ## The rules that it keeps
 
@@ -67,6 +70,8 @@ None of these rules relies on a check at run time. Nothing checks that the timbe
 
 - A gate that breaks a silence sounds at once, unless someone stepped on in the last thirtieth of a second or so.
 - The gates shut when one pilgrim is left, so that the last footfall takes a press of its own. They also shut when the tab is hidden.
+- The gauge works before Begin, as the pace keys do. Only a mouse's main button holds or frees the pace.
+- **Pace held** is under the keys and not on the picture, where a second click would open a gate.
 - Everyone on a bridge is drawn. In a large crowd on a bank, one figure stands for many.
 - A key's rate has no decimal places when it's exactly whole, and is otherwise rounded.
 - If the browser can't make sound, as on a site without https, the page says so and plays in silence. If it only pauses the sound, the page says that, and everyone stands still until it resumes.

@@ -29,6 +29,7 @@ main {
 }
 
 .screen { position: relative; overflow: hidden; container-type: size; cursor: ns-resize; touch-action: none; }
+.screen.is-pace-held { cursor: default; }
 
 button {
   border: 1px solid var(--rule);

@@ -4,6 +4,7 @@ import ./gauge { Gauge }
 import ./keyboard { Keyboard }
 import ./cards { TitleCards }
 import ./controls
+import ./hands
 import ./performance
 import ./picture { Picture }
 import ./speakers { BrowserSpeakers, Speakers }
@@ -27,6 +28,7 @@ view Page() {
   >
     <div
       class="screen"
+      class.is-pace-held={hands.is_pace_held}
       on.pointerdown={controls.press_picture(event)}
       on.pointermove={}
       on.contextmenu.prevent={}

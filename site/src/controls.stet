@@ -61,25 +61,30 @@ pub fn pointer_down(event: PointerEvent, gate: Gate) {
   if event.button == 0 { press(:pointer(event.id), gate) }
 }
 
-// The pointer sets the pace wherever it is on the picture. Below that it leaves the pace alone, so
-// that fingers can play a tune on the keys.
+// A drag of the gauge sets the pace wherever it strays. Any other pointer sets a pace that's free,
+// and only on the picture, so that fingers can play a tune on the keys.
 pub fn slide(event: PointerEvent) {
   screen = page.rect(".screen") else return
   gauge = page.rect("#gauge") else return
-  if performance.has_begun and event.client_y < screen.y + screen.height {
-    hands.slide_to(1.0 - (event.client_y - gauge.y) / gauge.height)
+  height = 1.0 - (event.client_y - gauge.y) / gauge.height
+  if hands.on_the_gauge.has(:pointer(event.id)) {
+    hands.hold_at(height)
+  } else if performance.has_begun and event.client_y < screen.y + screen.height {
+    hands.slide_to(height)
   }
 }
 
 // The gauge lies on the picture, which would take this press for one on a bridge.
 pub fn press_gauge(event: PointerEvent) {
   event.stop_propagation()
+  if event.button == 0 { hands.grip_gauge(:pointer(event.id)) }
   slide(event)
 }
 
-// A press on the picture holds the nearest bridge's gate, unless it has come to bend a note that's
-// already sounding.
+// A press on the picture frees the pace. It holds the nearest bridge's gate, unless it has come to
+// bend a note that's already sounding.
 pub fn press_picture(event: PointerEvent) {
+  if event.button == 0 { hands.free_pace() }
   if not performance.has_begun { return }
   slide(event)
   if hands.open_gates.is_empty() or hands.is_guided {

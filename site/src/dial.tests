@@ -1,6 +1,8 @@
 import random
 import test_tabs { BrowserTab, css, wait }
-import ./helpers { NoSpeakers, height_of_octave, open_with_arrived, rates, subtitle, tally }
+import ./helpers {
+  NoSpeakers, height_of_octave, lit_keys, open_with_arrived, rates, subtitle, tally,
+}
 import ./speakers { Speakers }
 
 with test_tabs, Speakers = NoSpeakers {}
@@ -34,18 +36,105 @@ test "a mouse can set the pace on the gauge, and go down to play the keys at it"
   expect rates(tab)[0] == "256"
 }
 
-type Move = hover | drag_a_key | toggle_a_gate | escape | gauge | arrow_key | page_key
+test "a chord follows the mouse until a key holds the pace, and again once that's freed" {
+  tab = open_with_arrived(0)
+  tab.click("Begin")
+  tab.key_down("a")
+  tab.key_down("g")
+  point_at_octave(tab, 7)
+  expect rates(tab)[0] == "128" and rates(tab)[4] == "192" and not tab.is_visible("Pace held")
+  tab.press("pageup")
+  point_at_octave(tab, 3)
+  expect rates(tab)[0] == "256" and rates(tab)[4] == "384"
+  tab.click("Pace held")
+  point_at_octave(tab, 1)
+  expect rates(tab)[0] == "2" and rates(tab)[4] == "3" and lit_keys(tab) == "AG"
 
-test "a pace that's been chosen changes only when another is, wherever the mouse goes" {
+  // The button had the focus when it went, and the keys are still heard.
+  tab.key_up("a")
+  expect lit_keys(tab) == "G"
+}
+
+test "a press on a bridge frees the pace, and opens its gate at the pace of that height" {
+  tab = open_with_arrived(0)
+  tab.click("Begin")
+  click_gauge(tab, 8)
+  point_at_octave(tab, 2, x: 430.0)
+  tab.pointer_down()
+  wait(2s)
+  expect lit_keys(tab) == "D" and not tab.is_visible("Pace held")
+  expect tally(tab)[0] == "999,990"
+}
+
+test "Listen and a confirmed Begin again free the pace, but Begin and a change of mind don't" {
+  tab = open_with_arrived(500)
+  click_gauge(tab, 3)
+  tab.click("Go on")
+  tab.click("Begin again")
+  tab.click("Keep going")
+  expect tab.is_visible("Pace held") and rates(tab)[0] == "8"
+  if each(true, false) {
+    tab.click("Listen")
+    tab.press("pageup")
+  } else {
+    tab.click("Begin again")
+    tab.click("Call them back")
+  }
+
+  expect not tab.is_visible("Pace held") and rates(tab)[0] == "2"
+}
+
+test "while the pace is held, the hints point to the gauge" {
+  tab = open_with_arrived(0)
+  tab.click("Begin")
+  expect subtitle(tab)[1] == "Try A and G together, and slide slowly up the picture."
+  tab.press("up")
+  expect subtitle(tab)[1] == "Try A and G together, and set the pace on the gauge."
+  tab.key_down("a")
+  expect subtitle(tab)[1] == "Drag up the gauge, and the stream thickens."
+  tab.key_down("g")
+  expect subtitle(tab)[1] == "Drag up the gauge, and it becomes a perfect fifth."
+  click_gauge(tab, 8)
+  expect subtitle(tab)[1] == "Drag down the gauge to hear the feet inside it."
+  tab.click("Pace held")
+  expect subtitle(tab)[1] == "Ease it down to hear the feet inside it."
+}
+
+test "in a window of any width, Pace held fits and doesn't move the gauge" {
+  set_time_limit(2m)
+  tab = open_with_arrived(0)
+  for width in [320, 401, 720, 721, 760, 800, 1001, 1040, 1080] {
+    tab.resize(width, 500, pixel_ratio: 0.25)
+    gauge = tab.bounding_box(css("#gauge"))
+    tab.press("up")
+    expect tab.bounding_box(css("#gauge")) == gauge
+    expect not tab.overflows_horizontally(css(".buttons, .buttons button"))
+    tab.click("Pace held")
+  }
+}
+
+type Move =
+  | hover
+  | drag_a_key
+  | toggle_a_gate
+  | escape
+  | gauge
+  | arrow_key
+  | page_key
+  | picture
+  | button
+
+test "a pace that's been chosen stays until another is or it's freed, wherever the mouse goes" {
   set_time_limit(4m)
   tab = open_with_arrived(0)
   tab.click("Begin")
 
   // The pace is `semitones` above one a second.
   var semitones = 12, is_held = false, is_key_down = false, rng = random.new(11)
-  for _ in 0..120 {
+  for _ in 0..150 {
     (octave, sign) = (rng.below(10), 2 * rng.below(2) - 1)
-    match Move.all[rng.below(Move.all.size)] {
+    (move, lit) = (Move.all[rng.below(Move.all.size)], lit_keys(tab))
+    match move {
       :hover => {
         point_at_octave(tab, octave, x: if sign > 0 { 1260.0 } else { 1200.0 * rng.float() })
         if not is_held { semitones = 12 * octave }
@@ -74,8 +163,20 @@ test "a pace that's been chosen changes only when another is, wherever the mouse
         tab.press(if sign > 0 { "pageup" } else { "pagedown" })
         (semitones, is_held) = ((semitones + 12 * sign).clamp(0, 108), true)
       }
+      :picture => {
+        point_at_octave(tab, octave)
+        tab.pointer_down()
+        tab.pointer_up()
+        (semitones, is_held) = (12 * octave, false)
+      }
+      :button => {
+        if is_held { tab.click("Pace held") }
+        is_held = false
+      }
     }
 
     expect tab.attribute(css("#gauge"), "aria-valuenow") == "{semitones}"
+    expect tab.is_visible("Pace held") == is_held
+    if move is not (:toggle_a_gate | :escape) { expect lit_keys(tab) == lit }
   }
 }

@@ -6,6 +6,7 @@
   font-variant-numeric: lining-nums;
   line-height: 1;
   text-shadow: 0 0 3px #000;
+  cursor: ns-resize;
 }
 
 /* The shade keeps the scale readable in full sun. */

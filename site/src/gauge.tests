@@ -15,6 +15,7 @@ test "on a phone, a finger sets the pace on the gauge and spends nobody" {
   tab.finger_up()
   wait(200ms)
   expect tally(tab) == ["1,000,000", "0", "0"] and rates(tab)[0] == "256"
+  expect tab.is_visible("Pace held")
 }
 
 type Pointer = mouse | finger
@@ -80,5 +81,31 @@ test "during Listen, a press on the gauge does nothing" {
   pointer.lift(tab)
   expect lit_keys(tab) == "A" and rates(tab)[0] == "2"
   wait(3s)
-  expect lit_keys(tab) == "AG" and rates(tab)[0] == "2"
+  expect lit_keys(tab) == "AG" and rates(tab)[0] == "2" and not tab.is_visible("Pace held")
+}
+
+test "a drag of the gauge goes on below the picture, and ends if the window is left" {
+  tab = open_with_arrived(0)
+  tab.click("Begin")
+  Pointer.mouse.press(tab, 1260.0, height_of_octave(tab, 8))
+  tab.point_at("Gate K", 20.0, 20.0)
+  expect rates(tab)[0] == "1" and lit_keys(tab) == ""
+  tab.hide()
+  tab.show()
+  Pointer.mouse.drag(tab, 1260.0, height_of_octave(tab, 5))
+  expect rates(tab)[0] == "1"
+}
+
+test "one finger drags the gauge while two others hold a chord" {
+  tab = open_with_arrived(0)
+  tab.resize(390, 800, pixel_ratio: 0.25)
+  tab.tap("Begin")
+  tab.finger_down("Gate A", 20.0, 20.0, finger: 2)
+  Pointer.finger.press(tab, 380.0, height_of_octave(tab, 2))
+  tab.finger_down("Gate D", 20.0, 20.0, finger: 3)
+  tab.finger_move(css(".screen"), 50.0, height_of_octave(tab, 6), finger: 2)
+  expect lit_keys(tab) == "AD" and rates(tab)[0] == "4"
+  tab.finger_up(finger: 3)
+  Pointer.finger.drag(tab, 380.0, height_of_octave(tab, 4))
+  expect lit_keys(tab) == "A" and rates(tab)[0] == "16"
 }

@@ -27,6 +27,12 @@ var is_for_the_last = false
 
 pub var setting = walking
 
+// A pace that was chosen on the gauge or by a key is held, and doesn't follow the pointer.
+pub var is_pace_held = false
+
+// The pointers that were pressed on the gauge, and are still down.
+pub var on_the_gauge = Set<Holder>()
+
 pub live open_gates = if @is_guided {
   @guided
 } else {
@@ -54,7 +60,12 @@ pub fn press(holder: Holder, gate: Gate) {
   @unheard.add(gate)
 }
 
-pub fn release(holder: Holder) { @held.swap_remove(holder) }
+pub fn grip_gauge(holder: Holder) { @on_the_gauge.add(holder) }
+
+pub fn release(holder: Holder) {
+  @held.swap_remove(holder)
+  @on_the_gauge.swap_remove(holder)
+}
 
 pub fn mark_heard(gates: [Gate]) {
   for gate in gates { @unheard.swap_remove(gate) }
@@ -86,6 +97,7 @@ fn rest() {
   shut_gates()
   @is_propping = false
   @setting = walking
+  free_pace()
 }
 
 pub fn begin_guiding() {
@@ -100,17 +112,26 @@ pub fn guide(cue: Cue) {
 }
 
 pub fn slide_to(height: F64) {
-  if not @is_guided { @setting = dial.setting_at(height) }
+  if not @is_guided and not @is_pace_held { @setting = dial.setting_at(height) }
 }
 
-pub fn step(semitones: Int) {
-  if not @is_guided { @setting = dial.stepped(@setting, semitones) }
+pub fn hold_at(height: F64) { hold_pace(dial.setting_at(height)) }
+
+pub fn step(semitones: Int) { hold_pace(dial.stepped(@setting, semitones)) }
+
+fn hold_pace(chosen: F64) {
+  if @is_guided { return }
+  @setting = chosen
+  @is_pace_held = true
 }
 
-// A key that's let go in another window is never reported.
+pub fn free_pace() { @is_pace_held = false }
+
+// A key or a button that's let go in another window is never reported.
 task let_go_on_leaving {
   loop {
     await Window.wait_for(["blur"])
     @held = Map()
+    @on_the_gauge = Set()
   }
 }

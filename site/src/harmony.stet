@@ -44,15 +44,17 @@ table chord_name(ratio: Str) -> Str {
 
 pub data Description { headline: Text, hint: Text }
 
-// The gates are in order, from the slowest.
-pub fn describe(gates: [Gate], pace: Pace) -> Description? {
+// The gates are in order, from the slowest. Sliding does nothing to a pace that's held.
+pub fn describe(gates: [Gate], pace: Pace, is_pace_held: Bool = false) -> Description? {
+  quicken = if is_pace_held { "Drag up the gauge" } else { "Slide upward" }
+  slacken = if is_pace_held { "Drag down the gauge" } else { "Ease it down" }
   rate = (try gates.first()).rate(pace)
   register = register_of(rate)
   if gates.size == 1 {
     hint = if register == :pitch {
       "Open a second gate beside it."
     } else {
-      "Slide upward, and the stream thickens."
+      "{quicken}, and the stream thickens."
     }
 
     return Description { headline: "{rate_text(rate)} a second: {register.label}", hint }
@@ -61,11 +63,11 @@ pub fn describe(gates: [Gate], pace: Pace) -> Description? {
   chord = chord_name(proportions(gates).join(":"))
   rhythm = proportions(gates).join(" against ")
   if register == :pitch {
-    Description { headline: "{rhythm}: {chord}", hint: "Ease it down to hear the feet inside it." }
+    Description { headline: "{rhythm}: {chord}", hint: "{slacken} to hear the feet inside it." }
   } else {
     Description {
       headline: "{rhythm}: {register.label}",
-      hint: "Slide upward, and it becomes {chord}.",
+      hint: "{quicken}, and it becomes {chord}.",
     }
   }
 }

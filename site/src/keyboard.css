@@ -56,11 +56,16 @@
 
 .buttons { display: flex; gap: 0.4rem; }
 .buttons button { font-size: 0.9rem; }
+
+/* Its room is kept, or the bar could wrap as it appears, and move the gauge under a finger. */
+.held-pace { display: grid; width: 4.4rem; }
+.buttons .held-pace button { min-width: 0; padding-inline: 0; border-color: var(--lantern); color: var(--lantern); font-size: 0.8rem; }
+
 .shortcut-hint { font-size: 0.8rem; font-style: italic; opacity: 0.7; }
 
 .silent { margin: 0; color: var(--faded); font-size: 0.85rem; text-align: center; }
 
-@media (hover: none) {
+@media (hover: none) or (max-width: 400px) {
   .shortcut-hint { display: none; }
 }
 
@@ -75,6 +80,7 @@
   .ratio, .rate { font-size: 0.7rem; }
   .tally, .buttons { width: 100%; justify-content: space-around; }
   .buttons button { flex: auto; padding-inline: 0.3rem; }
+  .held-pace:not(:has(button)) { display: none; }
 }
 
 @media (max-height: 480px) {

@@ -58,6 +58,13 @@ view Tally() {
 
 view Buttons() {
   <div class="buttons">
+    <div class="held-pace">
+      if hands.is_pace_held {
+        <button title="Let the pace follow the pointer again" on.click={hands.free_pace()}>
+          "Pace held"
+        </button>
+      }
+    </div>
     <button
       aria-pressed={hands.is_propping}
       aria-keyshortcuts="Space"
