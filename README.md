@@ -87,7 +87,7 @@ All of it is in site/src.
 | The rules | `tuning`, `bridge`, `pilgrimage`, `daylight`, `dial` |
 | The sound | `timber`, `instrument`, `speakers`, `score` |
 | The words | `harmony`, `story` |
-| The state | `hands`, `controls`, `performance`, `recital` |
+| The state | `hands`, `controls`, `performance`, `saves`, `recital` |
 | The views | `app`, `picture` and `scenery/`, `keyboard`, `gauge`, `cards`, `subtitle` |
 
 It uses Stet's look and its dialog. It leaves out widgets/shortcuts, which runs a command when a key goes down, since a gate has to know when its key comes up too.

@@ -8,11 +8,15 @@ pub NoSpeakers is Speakers {
   fn are_available(self) -> Bool { false }
 }
 
-// Opens the page as it is after a reload, with this many across. It has few frames, few
-// pixels and still grain, since a test has no GPU to draw them.
+// Opens the page as it is after a reload, with this many across.
 pub fn open_with_arrived(arrived: Int, pixel_ratio: F64 = 0.25) -> BrowserTab {
   tab = open_blank_tab()
   tab.store(:tab, "departed", "{arrived}")
+  load_page(tab, pixel_ratio: pixel_ratio)
+}
+
+// The page has few frames, few pixels and still grain, since a test has no GPU to draw them.
+pub fn load_page(tab: BrowserTab, pixel_ratio: F64 = 0.25) -> BrowserTab {
   tab.resize(1280, 800, pixel_ratio: pixel_ratio)
   tab.set_frame_rate(10)
   tab.set_reduced_motion(true)

@@ -5,13 +5,12 @@ import runs
 import sound
 import ./hands
 import ./instrument { Instrument }
-import ./pilgrimage { Headcount, Pilgrimage, everyone }
+import ./pilgrimage { Pilgrimage, everyone }
+import ./saves
 import ./speakers { Output }
 import ./tuning { Gate, ticks_per_second }
 
-const saved_key = "departed"
-
-pub var latest = Pilgrimage(arrived: saved_count() else 0)
+pub var latest = Pilgrimage(arrived: saves.load())
 pub var has_begun = false
 pub var is_silent = false
 pub var is_paused = false
@@ -31,6 +30,7 @@ pub fn begin_again() {
   @has_begun = false
   @is_silent = false
   @latest = Pilgrimage()
+  saves.clear_device()
 }
 
 action resume() {
@@ -111,20 +111,16 @@ fn next_frame_or_change(gates: [Gate]) {
 
 fn show(take pilgrimage: Pilgrimage) {
   hands.mark_heard(pilgrimage.open_gates)
+  if pilgrimage.waiting < @latest.waiting { saves.advance_device(everyone - pilgrimage.waiting) }
   @latest = pilgrimage
 }
 
-// A reload keeps the count, and finds that those who were on the bridges have arrived. Each tab has
-// a million of its own.
+// A reload keeps the count, and finds that those who were on the bridges have arrived. This saves
+// as the page opens too, so that a tab that's never played still has a count of its own.
 task save_count {
   restart on @latest.waiting
 
-  _ = Storage.set(:tab, saved_key, "{everyone - @latest.waiting}")
-}
-
-fn saved_count() -> Headcount? {
-  text = try Storage.get(:tab, saved_key)
-  Headcount.of(try text.to_int())
+  saves.keep_in_tab(everyone - @latest.waiting)
 }
 
 // The last footfall takes a press of its own. If the page is busy, this may run long after the
