@@ -7,6 +7,7 @@ import ./controls
 import ./hands
 import ./performance
 import ./picture { Picture }
+import ./saves
 import ./speakers { BrowserSpeakers, Speakers }
 import ./subtitle { Subtitle }
 
@@ -14,6 +15,10 @@ with Speakers = BrowserSpeakers {}
 
 // Nobody is called back from the far bank unless the player has agreed.
 claim before performance.begin_again() { dialog.confirm returned true }
+
+// Nor is the device's count lowered without that. The claims in `saves` cover its other two writes.
+claim before saves.clear_device() { dialog.confirm returned true }
+claim never uses Storage.set except [saves.keep_in_tab, saves.advance_device, saves.clear_device]
 
 view Page() {
   <main

@@ -64,6 +64,10 @@ pub fn pointer_down(event: PointerEvent, gate: Gate) {
 // A drag of the gauge sets the pace wherever it strays. Any other pointer sets a pace that's free,
 // and only on the picture, so that fingers can play a tune on the keys.
 pub fn slide(event: PointerEvent) {
+  claim if old hands.is_pace_held and not old hands.on_the_gauge.has(:pointer(event.id)) {
+    hands.is_pace_held and identical(hands.setting, old hands.setting)
+  }
+
   screen = page.rect(".screen") else return
   gauge = page.rect("#gauge") else return
   height = 1.0 - (event.client_y - gauge.y) / gauge.height

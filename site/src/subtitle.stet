@@ -14,11 +14,16 @@ pub view Subtitle() {
   if not performance.has_begun {
     <Invitation/>
   } else if performance.latest.waiting > 1 {
-    if describe(hands.open_gates, hands.touch.pace, is_pace_held: hands.is_pace_held) is some(sound) {
+    description = describe(hands.open_gates, hands.touch.pace, is_pace_held: hands.is_pace_held)
+    if description is some(sound) {
       hint = if hands.is_guided { "Open any gate to take over." } else { sound.hint }
       <Lines headline={sound.headline} hint={hint}/>
     } else if performance.latest.arrived < practiced and not hands.is_guided {
-      how = if hands.is_pace_held { "set the pace on the gauge" } else { "slide slowly up the picture" }
+      how = if hands.is_pace_held {
+        "set the pace on the gauge"
+      } else {
+        "slide slowly up the picture"
+      }
       <Lines headline="Hold a key to open its gate." hint="Try A and G together, and {how}."/>
     }
   }
