@@ -43,10 +43,4 @@ await withEar(async tab => {
   const blur = () => tab.evaluate(`dispatchEvent(new Event("blur"))`)
   footfalls = await checkNote(tab, "KeyD", "320.0", blur)
   await waitForTally(tab, [1_000_000 - footfalls, 0, footfalls])
-
-  // This is the loudest chord, and near its loudest pace, so it's the likeliest to clip.
-  await moveOctaves(tab, -3)
-  for (const letter of "GHJK") await tab.key("keyDown", `Key${letter}`)
-  await listenUntil(tab, `it.seconds > ${(await heard(tab)).seconds + 3}`)
-  console.log(`The loudest sample was ${(await heard(tab)).peak.toFixed(2)}.`)
 })

@@ -1,0 +1,28 @@
+#!/usr/bin/env node
+// Holds the loudest chord at its loudest pace, and checks that no sample at the speakers reaches 1.
+import assert from "node:assert/strict"
+import { heard, listenUntil, withEar } from "./support/ear.mjs"
+import { click } from "./support/page.mjs"
+
+// This is 36.62 a second, where the echo adds most. At 36.55 it adds almost nothing to the peak.
+const heightOnGauge = 62.7 / 108
+const loudestRates = ["36.6", "41.2", "45.8", "48.8", "54.9", "61.0", "68.7", "73.2"]
+
+await withEar(async tab => {
+  await click(tab, "Begin")
+  const gauge = await tab.evaluate(`document.querySelector("#gauge").getBoundingClientRect().toJSON()`)
+  const press = { x: gauge.right - 5, y: gauge.bottom - heightOnGauge * gauge.height, button: "left" }
+  for (const type of ["mousePressed", "mouseReleased"]) {
+    await tab.send("Input.dispatchMouseEvent", { type, ...press })
+  }
+  await listenUntil(tab, "it.seconds > 0.5")
+  assert.equal((await heard(tab)).peak, 0, "The gauge made a sound.")
+  const rates = `[...document.querySelectorAll(".rate")].map(it => it.textContent)`
+  assert.deepEqual(await tab.evaluate(rates), loudestRates)
+
+  for (const letter of "GHJK") await tab.key("keyDown", `Key${letter}`)
+  await listenUntil(tab, `it.seconds > ${(await heard(tab)).seconds + 10}`)
+  const { peak } = await heard(tab)
+  assert(peak < 1, `The sound clipped, with a peak of ${peak}.`)
+  console.log(`The loudest sample was ${peak.toFixed(2)}.`)
+})
