@@ -3,7 +3,7 @@ import browser
 import ./scatter { scatter }
 import ./timber { sample_rate }
 
-const echo_seconds = 2
+const echo_length = 2 * sample_rate
 const echo_level = 0.55
 
 // The audio thread keeps real time, so page tests do without it by answering false here.
@@ -33,20 +33,23 @@ pub fn open() -> Output? {
   Output { context, valley }
 }
 
-// Countless small reflections, which get fainter and duller as they come from further away.
 fn echo_of_one_knock() -> AudioBuffer {
-  length = echo_seconds * sample_rate
-  buffer = AudioBuffer(length: length, number_of_channels: 2, sample_rate: sample_rate)
+  buffer = AudioBuffer(length: echo_length, number_of_channels: 2, sample_rate: sample_rate)
   for channel in 0..2 {
-    var samples = List<F32>(), reflection = 0.0
-    for i in 0..length {
-      age = F64(i) / F64(length)
-      reflection += (0.4 - 0.35 * age) * (scatter(i, channel) - 0.5 - reflection)
-      samples.push(F32(reflection * min(age * 50.0, 1.0) * (-7.0 * age).exp()))
-    }
-
-    buffer.copy_to_channel(Float32Array(samples), channel)
+    buffer.copy_to_channel(Float32Array(reflections(channel)), channel)
   }
 
   buffer
+}
+
+// Countless small reflections, which get fainter and duller as they come from further away.
+fn reflections(channel: Int) -> List<F32> {
+  var samples = List<F32>(), reflection = 0.0
+  for i in 0..echo_length {
+    age = F64(i) / F64(echo_length)
+    reflection += (0.4 - 0.35 * age) * (scatter(i, channel) - 0.5 - reflection)
+    samples.push(F32(reflection * min(age * 50.0, 1.0) * (-7.0 * age).exp()))
+  }
+
+  samples
 }

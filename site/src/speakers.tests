@@ -1,0 +1,157 @@
+// No sample at the speakers reaches 1. These tests work out the echo as the Web Audio standard says
+// that a browser does, and test/loudness.mjs listens to a real one.
+import math { pi }
+import random
+import ./dial
+import ./instrument { Instrument, Touch }
+import ./pilgrimage { Pilgrimage }
+import ./timber { tick_samples }
+import ./tuning { Gate, Pace, ticks_per_second }
+
+data Complex { real: F64, imaginary: F64 = 0.0 }
+
+fn Complex.times(self, other: Complex) -> Complex {
+  Complex {
+    real: @real * other.real - @imaginary * other.imaginary,
+    imaginary: @real * other.imaginary + @imaginary * other.real,
+  }
+}
+
+// The Fourier transform of a power of two of values. With `turn` at 1 in place of -1, it's the
+// inverse, times their number.
+fn fourier(take values: List<Complex>, turn: F64) -> List<Complex> {
+  half = values.size / 2
+  var from = values, to = copy from, stride = half
+  while stride > 0 {
+    for start in 0..half by stride {
+      angle = turn * pi * F64(start) / F64(half)
+      twist = Complex { real: angle.cos(), imaginary: angle.sin() }
+      for i in start..start + stride {
+        (even, odd) = (from[start + i], from[start + i + stride].times(twist))
+        to[i] = Complex { real: even.real + odd.real, imaginary: even.imaginary + odd.imaginary }
+        to[i + half] = Complex {
+          real: even.real - odd.real,
+          imaginary: even.imaginary - odd.imaginary,
+        }
+      }
+    }
+
+    from = replace(edit to, from)
+    stride /= 2
+  }
+
+  from
+}
+
+fn convolve(sound: [F64], response: [F64]) -> List<F64> {
+  var size = 2
+  while size < sound.size + response.size { size *= 2 }
+  a = fourier(List.filled_by(size, i => Complex { real: sound.get(i) else 0.0 }), -1.0)
+  b = fourier(List.filled_by(size, i => Complex { real: response.get(i) else 0.0 }), -1.0)
+  product = fourier(List.filled_by(size, i => a[i].times(b[i])), 1.0)
+  product[..sound.size].map(it => it.real / F64(size))
+}
+
+expect convolve([1.0, 2.0, 0.0, -1.0], [3.0, 0.0, 5.0]).map(it => it.round())
+  == [3.0, 6.0, 5.0, 7.0]
+
+// A ConvolverNode scales its response to a standard power.
+fn echo_of(sound: [F64], channel: Int) -> List<F64> {
+  both = (reflections(0) + reflections(1)).map(it => F64(it))
+  power = (math.dot(both, both) / F64(both.size)).sqrt()
+  scale = echo_level * 0.00125 / power * 44_100.0 / F64(sample_rate)
+  convolve(sound, both[channel * echo_length..][..min(echo_length, sound.size)])
+    .map(it => scale * it)
+}
+
+// The keys that are held, at what pace, and for how many ticks.
+type Phrase = List<(Text, Pace, Int)>
+
+// What one speaker gets from the instrument, without the echo.
+fn play(phrase: Phrase, channel: Int) -> List<F64> {
+  var instrument = Instrument(Pilgrimage()), sound = List<F64>()
+  for (keys, pace, ticks) in phrase {
+    instrument.play(Touch { gates: Gate.all.filter(gate => keys.contains(gate.name)), pace })
+    var block = List.filled(2 * tick_samples * ticks, F32(0.0))
+    instrument.fill(edit block)
+    for i in channel..block.size by 2 { sound.push(F64(block[i])) }
+  }
+
+  sound
+}
+
+fn peak(sound: [F64]) -> F64 {
+  var loudest = 0.0
+  for sample in sound { loudest = max(loudest, sample.abs()) }
+  loudest
+}
+
+fn mix(a: [F64], b: [F64]) -> List<F64> { List.filled_by(a.size, i => a[i] + b[i]) }
+
+fn peak_at_the_speakers(phrase: Phrase) -> F64 {
+  var loudest = 0.0
+  for channel in 0..2 {
+    sound = play(phrase, channel)
+    loudest = max(loudest, peak(mix(sound, echo_of(sound, channel))))
+  }
+
+  loudest
+}
+
+test "the level is as it was measured in Chromium" {
+  expect peak_at_the_speakers([("ghjk", 3662, 10 * ticks_per_second)]).to_fixed(2) == "0.90"
+}
+
+test "G H J K doesn't clip in ten seconds at any pace that reads 36.6" {
+  set_time_limit(2m)
+  expect peak_at_the_speakers([("ghjk", each(3655..3665), 10 * ticks_per_second)]) < 1.0
+}
+
+test "the loudest change of chord that a search has found doesn't clip" {
+  set_time_limit(2m)
+  phrase: Phrase = [
+    ("asfhjk", 8849, 606), ("adgjk", 3663, 41), ("ghk", 3661, 169), ("ghjk", 3664, 189),
+  ]
+  expect peak_at_the_speakers(phrase) < 1.0
+}
+
+test "no drawn phrase clips" {
+  set_time_limit(2m)
+  var rng = random.new(each(0..20))
+  phrase = List.filled_by(
+    12,
+    _ => (
+      Gate.all.filter(_ => rng.below(2) == 0).map(gate => gate.name).join(""),
+      dial.pace(dial.top * rng.float()),
+      1 + rng.below(150),
+    ),
+  )
+  expect peak_at_the_speakers(phrase) < 1.0
+}
+
+// Tries each chord that adds some of `notes` to one that has `size` notes already. A chord is its
+// notes played more softly, as instrument.tests checks.
+fn loudest_chord(notes: [(List<F64>, List<F64>)], sound: [F64], echo: [F64], size: Int) -> F64 {
+  var loudest = if size == 0 { 0.0 } else { (peak(sound) + peak(echo)) / F64(size).sqrt() }
+  for i, (note, its_echo) in notes {
+    more = loudest_chord(notes[i + 1..], mix(sound, note), mix(echo, its_echo), size + 1)
+    loudest = max(loudest, more)
+  }
+
+  loudest
+}
+
+// Whether a knock and an echo fall together turns on a thousandth of the pace, which no sweep could
+// follow. So this supposes that the loudest of each do.
+test "at every half octave, every chord has room for its loudest echo on its loudest knock" {
+  set_time_limit(4m)
+  (pace, channel) = (dial.pace(F64(6 * each(0..=18))), each(0, 1))
+  ticks = 256
+  notes = Gate.all.map(gate => {
+    sound = play([(gate.name, pace, ticks)], channel)
+    (copy sound, echo_of(sound, channel))
+  })
+
+  silence = List.filled(ticks * tick_samples, 0.0)
+  expect loudest_chord(notes, silence, silence, 0) < 1.0
+}
