@@ -37,16 +37,23 @@ The pilgrims are counted on the audio thread, by the same code that makes the so
 - The last pilgrim can't step on until all of the others have arrived, and the page says that the open gates were opened for him. A press that then breaks the silence lets him on at once, and he strolls, in full daylight. That never dims as more arrive.
 - Making the sound never panics.
 
-`app` also proves that "Begin again" waits for a yes. The compiler checks that only `speakers` and `performance` use the browser's sound, and that no markup loads any (package.stet).
+These are proved of the page, by the claims in `app`, `saves` and `controls`:
+
+- "Begin again" waits for a yes.
+- Without that yes, a tab writes the device's count only over a lower or unusable one that it has just read. That it does write, and when, is only tested.
+- A pointer's move leaves a held pace alone, unless that pointer is dragging the gauge. Knowing when a drag begins and ends is only tested.
+
+The compiler checks that only `speakers` and `performance` use the browser's sound, and that no markup loads any (package.stet).
 
 **Only tested,** because the proofs stop here:
 
 | Where a proof stops | What's tested beyond it |
 |-|-|
-| At the strike. No claim says how loud it is, or what samples it becomes | Every gate knocks on its beats, has a pitch equal to its count, and is heard in a chord. The knocks die away and don't clip. See `timber.tests` and `instrument.tests` |
-| At the instrument's samples | In Chromium, each sample that reaches the speakers is the instrument's plus its echo, and nothing else. `test/listen.mjs` counts each gate's pulses there, and compares them with the tally. With the echo, clipping is tried only on those notes and one loud chord. `test/silence.mjs` tries a browser that has no sound, or pauses it |
-| At the touch that the page sends | Page tests try the controls, with long runs of presses, on the page's own silent clock. On the audio thread, `test/interruptions.mjs` tries a quick tap, a hidden tab and a reload, and `test/finale.mjs` that the last footfall takes a press of its own, even if the page is busy |
-| At the count | Page tests read back the figures, the cards and the picture. `slow/million.mjs` plays the whole million in real time, and is run by hand |
+| At the strike. No claim says how loud it is, or what samples it becomes | Every gate knocks on its beats, has a pitch equal to its count, and is heard in a chord. The knocks die away. See `timber.tests` and `instrument.tests` |
+| At the instrument's samples | In Chromium, each sample that reaches the speakers is the instrument's plus its echo, and nothing else. `test/listen.mjs` counts each gate's pulses there, and compares them with the tally. `test/silence.mjs` tries a browser that has no sound, or pauses it |
+| At the speakers, where no sample may reach 1, echo included | `speakers.tests` works out the echo for every chord at each half octave, for drawn phrases, and for the loudest chord and change of chord that are known. `test/loudness.mjs` hears that chord in Chromium, at 0.90 |
+| At the touch that the page sends | Page tests try the controls, with long runs of presses, on the page's own silent clock. They check that the gauge, the pace keys and "Pace held" open no gate. On the audio thread, `test/interruptions.mjs` tries a quick tap, a hidden tab and a reload, and `test/finale.mjs` that the last footfall takes a press of its own, even if the page is busy |
+| At the count | Page tests read back the figures, the cards and the picture. `saves.tests` plays, reloads and closes several tabs, and `test/storage.mjs` tries the real audio thread, and a browser that refuses storage. `slow/million.mjs` plays the whole million in real time, and is run by hand |
 
 None of these rules relies on a check at run time. Nothing checks that the timber or the echo sounds good.
 
@@ -65,6 +72,9 @@ None of these rules relies on a check at run time. Nothing checks that the timbe
 - Everyone walks faster as the pace rises, even on a bridge whose gate is shut, and drawn figures may overlap in a thick stream. The last pilgrim always strolls.
 - An early press that's held or propped sends the last pilgrim once the rest have landed.
 - The keyboard sets whole semitones, and its keys go by position. On a keyboard that isn't QWERTY, the gates are the first eight keys of the middle row, whatever their letters.
+- A browser has no lock on its storage. If two tabs save within a few milliseconds, the device may keep the lower count until the next step. A browser that's killed may lose its last minute of saves.
+- A tab that the browser duplicates or restores is taken for a reloaded one, and keeps its own count.
+- Nothing limits the sound, so don't raise its level. A search for the worst change of chord, timed to a few milliseconds, reached 0.998.
 
 ## What was decided here
 
