@@ -10,17 +10,29 @@ It's written in Stet, whose pages are experimental. It has been tried only in Ch
 
 | To | Do this |
 |-|-|
-| Open a gate | Hold **A S D F G H J K**, or a key on the screen. If no gate is open, pressing on a bridge works too |
+| Open a gate | Hold **A S D F G H J K**, or a key on the screen. If you have no gate open, pressing on a bridge works too |
 | Thicken or thin the stream | Slide the pointer or a finger up or down the picture. **↑ ↓** move by a semitone, and **Page Up** and **Page Down** by an octave |
 | Set the pace for free | Press or drag the gauge at the right, which opens no gate. During Listen it does nothing |
 | Let the pace follow the pointer again | Press **Pace held**, or press on the picture |
 | Leave gates open | Press **Space** or **Prop open**. Each press of a key then opens or shuts its gate |
-| Shut them all | Press **Escape** |
+| Record a phrase, and loop it | Press **R** or **Record**, play, and press it again |
+| Stop the loop, or start it from the top | Press **P** or **Play loop** |
+| Shut every gate, and stop the loop | Press **Escape** |
 | Hear what it can do | Press **Listen**, for a one-minute piece that spends real pilgrims |
 
 Hold A and G to hear two against three, and slide up until it's a perfect fifth. The gates make a major scale in just intonation, and the first lets through from 1 to 512 pilgrims a second. A three-note chord at 256 lasts about 17 minutes. All eight gates at the top take under three.
 
 A pace that's set on the gauge, or by the arrow or Page keys, is *held*. A pointer that only passes over then leaves it alone, and so does one that's dragged up from a key, so a mouse can play a tune. **Pace held** shows until the pace is freed, by that button, a press on the picture, Listen or a confirmed Begin again. Escape doesn't free it, and the page opens with it free.
+
+## The loop
+
+- **Record** stops any loop, and starts recording as soon as you have a gate open. A second press finishes, and so does reaching 30 seconds. The phrase is your open gates and your pace at each moment. It replaces the old one, and loops at once.
+- A recording that's under half a second, or never started, is dropped, and leaves the old phrase stopped. **Play loop** does nothing without a phrase, or while Record is on.
+- The loop is a second player, with its own pace and its own beat, and it spends real pilgrims. A gate that breaks its own player's silence sounds at once, and one that joins waits for that player's beat. A gate that's open at both ends of the phrase runs evenly across the join.
+- You win a bridge that you both want. It goes back to the loop on the loop's next beat after you let go. As it changes hands, it may miss a beat within a thirtieth of a second of its last footfall.
+- Escape, hiding the tab, Listen and pressing Begin again each stop the loop, drop an unfinished recording and keep the phrase. Record or Play loop ends Listen.
+- When one pilgrim is left, the loop stops and a recording is dropped. Both buttons are then disabled, as they are before Begin.
+- The loop's keys are lit in blue, and read its rate. The gauge stays yours, and the caption describes your gates, or else the loop's.
 
 ## The rules that it keeps
 
@@ -67,6 +79,7 @@ None of these rules relies on a check at run time. Nothing checks that the timbe
 
 ## Limits
 
+- A reload forgets the phrase.
 - A reload, or a closed tab, may send back those who stepped on after the last frame.
 - A gate that joins others waits for its beat, so a short tap at a slow pace may let nobody through.
 - Everyone walks faster as the pace rises, even on a bridge whose gate is shut, and drawn figures may overlap in a thick stream. The last pilgrim always strolls.
