@@ -63,7 +63,7 @@ The compiler checks that only `speakers` and `performance` use the browser's sou
 |-|-|
 | At the strike. No claim says how loud it is, or what samples it becomes | Every gate knocks on its beats, has a pitch equal to its count, and is heard in a chord. The knocks die away. See `timber.tests` and `instrument.tests` |
 | At the instrument's samples | In Chromium, each sample that reaches the speakers is the instrument's plus its echo, and nothing else. `test/listen.mjs` counts each gate's pulses there, and compares them with the tally. `test/silence.mjs` tries a browser that has no sound, or pauses it |
-| At the speakers, where no sample may reach 1, echo included | `speakers.tests` works out the echo for every chord at each half octave, for drawn phrases, and for the loudest chord and change of chord that are known. `test/loudness.mjs` hears that chord in Chromium, at 0.90 |
+| At the speakers, where no sample may reach 1, echo included | `speakers.tests` works out the echo for every chord at each half octave, for drawn phrases, and for the loudest chord and change of chord that are known. `test/loudness.mjs` hears that chord in Chromium, at 0.72 |
 | At the touch that the page sends | Page tests try the controls, with long runs of presses, on the page's own silent clock. They check that the gauge, the pace keys and "Pace held" open no gate. On the audio thread, `test/interruptions.mjs` tries a quick tap, a hidden tab and a reload, and `test/finale.mjs` that the last footfall takes a press of its own, even if the page is busy |
 | At the count | Page tests read back the figures, the cards and the picture. `saves.tests` plays, reloads and closes several tabs, and `test/storage.mjs` tries the real audio thread, and a browser that refuses storage. `slow/million.mjs` plays the whole million in real time, and is run by hand |
 

@@ -23,6 +23,6 @@ await withEar(async tab => {
   for (const letter of "GHJK") await tab.key("keyDown", `Key${letter}`)
   await listenUntil(tab, `it.seconds > ${(await heard(tab)).seconds + 10}`)
   const { peak } = await heard(tab)
-  assert(peak < 1, `The sound clipped, with a peak of ${peak}.`)
+  assert(0.7 < peak && peak < 0.74, `The peak was ${peak}, and not about 0.72.`)
   console.log(`The loudest sample was ${peak.toFixed(2)}.`)
 })

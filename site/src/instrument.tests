@@ -136,7 +136,7 @@ test "every pace can be heard, and none clips" {
   for octave in 0..=9 {
     var instrument = playing(gates, 100 << octave)
     peak = record_stereo(edit instrument, 12_000).map(it => F64(it).abs()).max() else 0.0
-    expect 0.1 < peak < 0.9
+    expect 0.1 < peak < 0.72
   }
 }
 
@@ -144,7 +144,7 @@ test "no change of chord or pace clips" (moves: List<(List<Gate>, Pace, u8)>) {
   var instrument = Instrument(Pilgrimage())
   for (chosen, pace, length) in moves {
     instrument.play(Touch { gates: Gate.all.filter(gate => chosen.has(gate)), pace })
-    expect record_stereo(edit instrument, 8 * Int(length)).all(sample => sample.abs() < 0.9)
+    expect record_stereo(edit instrument, 8 * Int(length)).all(sample => sample.abs() < 0.72)
   }
 }
 

@@ -99,7 +99,7 @@ fn peak_at_the_speakers(phrase: Phrase) -> F64 {
 }
 
 test "the level is as it was measured in Chromium" {
-  expect peak_at_the_speakers([("ghjk", 3662, 10 * ticks_per_second)]).to_fixed(2) == "0.90"
+  expect peak_at_the_speakers([("ghjk", 3662, 10 * ticks_per_second)]).to_fixed(2) == "0.72"
 }
 
 test "G H J K doesn't clip in ten seconds at any pace that reads 36.6" {

@@ -17,6 +17,9 @@ table Mode | hertz: F64 | decay: F64 | gain: F64 {
   peg      | 1720.0     | 260.0      | -0.05
 }
 
+// Nothing limits the sound, so this is what leaves room for the loudest chords and their echo.
+const level = 0.8
+
 // A crowd muffles the planks, so that each knock has mostly died before the next. Without this, a
 // note would boom whenever it passed one of the wood's own frequencies.
 const muffling = 2.0
@@ -60,7 +63,7 @@ pub fn Timber.strike(edit self, footfall: Footfall, loudness: F64) {
   time = footfall.moment() * F64(tick_samples)
   sample = time.floor().to_int() else panic("a footfall is within its tick")
   lateness = time - time.floor()
-  force = loudness * weight(footfall)
+  force = level * loudness * weight(footfall)
   @forces[sample] += force * (1.0 - lateness)
   @forces[sample + 1] += force * lateness
   @is_ringing = true
