@@ -2,6 +2,7 @@
 import browser
 import math { tau }
 import ../bridge { Bridge, Place, length }
+import ../scatter { scatter }
 import ../tuning { Gate }
 import ./figures { Figures, Pose, person }
 import ./pen { Pen, fill_glow, fill_oval, fill_polygon }
@@ -10,8 +11,9 @@ import ./stage { Spot, Stage }
 const pontoons = 14
 const planks = 84
 
-// Pilgrims take these places across the deck by turns, from -1 at the left rope to 1 at the right.
-const files = [-0.15, 0.45, -0.75, 0.15, -0.45, 0.75]
+// Pilgrims take these files across the deck by turns, from -1 at the left rope to 1 at the right.
+const files = [-0.14, 0.42, -0.7, 0.14, -0.42, 0.7]
+const file_width = 0.28
 
 // The ring from a footfall has faded by the time that its pilgrim is this far across.
 const ripple_progress = 0.07
@@ -114,12 +116,27 @@ fn Span.draw_rope(self, pen: Pen, side: F64) {
   pen.stroke()
 }
 
+// Each walks anywhere in their file, or a bridge that runs straight up the picture would be
+// striped.
+fn place_across(gate: Gate, turn: Int) -> F64 {
+  files[turn % files.size] + file_width * (scatter(person(gate, turn), 22) - 0.5)
+}
+
+test "a crowd covers its deck evenly, and stays inside the ropes" {
+  gate = each(Gate.all)
+  places = List.filled_by(4200, turn => place_across(gate, turn))
+  expect places.all(place => place.abs() < 0.85)
+  for strip in -21..21 {
+    expect 60 < places.count(place => (place * 25.0).floor() == F64(strip)) < 140
+  }
+}
+
 fn Span.draw_walkers(self, pen: Pen, bridge: Bridge, figures: Figures) {
   (half_width, stature) = (@half_width(), @stage.stature())
   for i, place in bridge.walkers {
     turn = bridge.boarded - bridge.walkers.size + i
     spot = @at(progress_of(place))
-    x = spot.x + files[turn % files.size] * half_width * spot.scale
+    x = spot.x + place_across(@gate, turn) * half_width * spot.scale
     stride = (progress_of(place) * 22.0).floor_mod(1.0)
     pose = if stride < 0.5 { Pose.left_foot } else { Pose.right_foot }
     if @is_finale {
