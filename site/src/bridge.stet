@@ -15,19 +15,20 @@ pub const longest_step = stroll + 1024 * one_a_second
 // How far someone is from the gate. No value of this type is off the bridge.
 pub type Place = Int where 0 <= it < length
 
+// This grows by a gate's rate at each tick, and a beat falls whenever it passes `spacing`.
+pub type Phase = Int where 0 < it <= spacing
+
+pub type Player = hands | looper
+
 pub type Bridge {
   // Everyone who is crossing, beginning with the one who is furthest along.
   pub readonly walkers: List<Place> = [],
-  // How many have ever stepped on.
+  // How many have ever stepped on, and who sent the latest of them.
   pub readonly boarded: Int = 0,
-  // This grows by the rate at each tick, and a beat falls whenever it passes `spacing`.
-  pub readonly phase: Int = spacing,
+  pub readonly sender: Player = :hands,
 }
   // Nobody is jostled.
   claim every i in 1..@walkers.size { @walkers[i - 1] - @walkers[i] >= spacing }
-  // So by the next beat there's room for one more, and nobody ever has to miss a beat.
-  claim every place in @walkers { place >= @phase }
-  claim 0 < @phase <= spacing
 
 pub fn Bridge.new() -> Bridge { Bridge {} }
 
@@ -35,12 +36,21 @@ pub fn Bridge.new() -> Bridge { Bridge {} }
 // since, which tells just when in the tick they did.
 pub data Traffic { newcomers: List<Place>, landed: Size }
 
-// Lets one tick pass. One pilgrim steps on at each beat, until `allowed` of them have.
-pub fn Bridge.tick(edit self, rate: Rate, allowed: Size) -> Traffic {
-  spec beats = (old @phase + rate - 1) / spacing
-  claim @phase == old @phase + rate - beats * spacing
-  claim result.newcomers.size == min(beats, allowed)
-  claim every i, place in result.newcomers { place == old @phase + rate - (i + 1) * spacing }
+// Whether there will be room for one more by the next beat. A steady stream always leaves it, so
+// this is false only when the bridge has changed hands, and has another beat.
+pub fn Bridge.is_ready(self, phase: Phase) -> Bool {
+  @walkers.last() is not some(place) or place + stroll >= phase
+}
+
+// Lets one tick pass. One pilgrim steps on at each beat that there's room for, until `allowed` of
+// them have.
+pub fn Bridge.tick(edit self, player: Player, phase: Phase, rate: Rate, allowed: Size) -> Traffic {
+  spec beats = (phase + rate - 1) / spacing
+  spec missed = if (old self).is_ready(phase) { 0 } else { min(beats, 1) }
+  claim result.newcomers.size == min(beats - missed, allowed)
+  claim every i, place in result.newcomers { place == phase + rate - (missed + i + 1) * spacing }
+  claim if beats > 0 or (old self).is_ready(phase) { @is_ready((phase + rate - 1) % spacing + 1) }
+  claim @sender == if result.newcomers.is_empty() { old @sender } else { player }
   claim every place in result.newcomers { 0 < place <= rate }
   claim @boarded == old @boarded + result.newcomers.size
   claim @walkers.size == old @walkers.size - result.landed + result.newcomers.size
@@ -57,21 +67,19 @@ pub fn Bridge.tick(edit self, rate: Rate, allowed: Size) -> Traffic {
 
   claim has_walked(old self, self, stroll + rate, stroll + rate)
 
+  var walked = phase + rate - if @is_ready(phase) { spacing } else { 2 * spacing }
+
   // A thicker stream walks faster, by just enough to make room for those behind.
   landed = walk(edit @walkers, stroll + rate)
   var newcomers = List<Place>()
-  @phase += rate
-  while @phase > spacing {
-    invariant @phase > 0 and (old @phase + rate - @phase) % spacing == 0
-
-    @phase -= spacing
-    if newcomers.size < allowed {
-      newcomers.push(@phase)
-      @walkers.push(@phase)
-    }
+  while walked > 0 and newcomers.size < allowed {
+    newcomers.push(walked)
+    @walkers.push(walked)
+    walked -= spacing
   }
 
   @boarded += newcomers.size
+  if not newcomers.is_empty() { @sender = player }
   Traffic { newcomers, landed }
 }
 
@@ -110,6 +118,14 @@ pub proof fn everyone_gets_across(before: Bridge, after: Bridge, most: Int) {
   claim after.walkers.size <= after.boarded - before.boarded
 }
 
+// Twelve ticks are just under a thirtieth of a second. If nobody has stepped on in those, a bridge
+// is ready for any beat.
+pub proof fn is_soon_ready(before: Bridge, after: Bridge, most: Int, phase: Phase) {
+  require has_walked(before, after, 12 * stroll, most), after.boarded == before.boarded
+
+  claim after.is_ready(phase)
+}
+
 // Moves everyone forward, and returns how many reached the far bank.
 fn walk(edit walkers: List<Place>, distance: Size) -> Size {
   proved require every i in 1..walkers.size { walkers[i - 1] > walkers[i] }
@@ -123,11 +139,3 @@ fn walk(edit walkers: List<Place>, distance: Size) -> Size {
 }
 
 pub fn Bridge.has_room(self) -> Bool { @walkers.all(place => place >= spacing) }
-
-// Makes a beat fall at the very start of the next tick.
-pub fn Bridge.restart_beat(edit self) {
-  proved require @has_room()
-  claim identical(self, Bridge { ..old self, phase: spacing })
-
-  @phase = spacing
-}

@@ -1,7 +1,7 @@
 // Turns the pilgrimage into sound. This runs on the audio thread, where the same ticks that count
 // the pilgrims make the samples, so the count and the sound can't drift apart.
 import ./bridge { has_walked, spacing, stroll }
-import ./pilgrimage { Pilgrimage, everyone, is_clear, is_in_step }
+import ./pilgrimage { Pilgrimage, everyone }
 import ./timber { Timber, sample_rate, tick_samples }
 import ./tuning { Gate, Pace, one_a_second, per_second, slowest_pace, ticks_per_second }
 
@@ -21,9 +21,6 @@ pub type Instrument {
   claim 0 < @played <= @stereo.size == 2 * tick_samples
   claim @timbers.size == Gate.all.size
   claim every i, timber in @timbers { Int(timber.gate) == i }
-  claim every method {
-    if is_in_step(old @pilgrimage) { is_in_step(@pilgrimage) }
-  }
   // Nobody goes back.
   claim every method {
     @pilgrimage.arrived >= old @pilgrimage.arrived
@@ -42,7 +39,7 @@ pub fn Instrument.new(take pilgrimage: Pilgrimage) -> Instrument {
   claim result.is_at_rest()
 
   Instrument {
-    touch: Touch { gates: [], pace: pilgrimage.pace },
+    touch: Touch { gates: [], pace: pilgrimage.by_hand.pace },
     pilgrimage,
     timbers: Gate.all.map(gate => Timber(gate)),
     stereo: List.filled(2 * tick_samples, 0.0),
@@ -115,12 +112,12 @@ fn Instrument.sound_tick(edit self) {
   }
 
   // A note that breaks a silence begins at its pitch, and doesn't slide up to it.
-  is_silent = @pilgrimage.open_gates.is_empty()
-  pace = if is_silent { @touch.pace } else { glide(@pilgrimage.pace, @touch.pace) }
+  is_silent = @pilgrimage.by_hand.gates.is_empty()
+  pace = if is_silent { @touch.pace } else { glide(@pilgrimage.by_hand.pace, @touch.pace) }
   @pilgrimage.direct(@touch.gates, pace, is_for_the_last: @touch.is_for_the_last)
   prove if calls_the_last(old @pilgrimage, @touch) {
-    @pilgrimage.open_gates.has(@touch.gates[0])
-      and @pilgrimage.bridge(@touch.gates[0]).phase == spacing
+    @pilgrimage.by_hand.gates.has(@touch.gates[0])
+      and @pilgrimage.by_hand.phase(@touch.gates[0]) == spacing
   }
 
   // The more gates are open, the more softly everyone treads, so that a chord doesn't clip.
@@ -155,9 +152,9 @@ spec fn Instrument.ticks_to_fill(self, samples: Int) -> Int {
 spec fn has_played(before: Pilgrimage, after: Pilgrimage, touch: Touch, ticks: Int) -> Bool {
   if ticks == 0 { return identical(after, before) }
   (slow, fast) = paces(before, touch)
-  after.open_gates == touch.gates
+  after.by_hand.gates == touch.gates
     and after.is_for_the_last == touch.is_for_the_last
-    and slow <= after.pace <= fast
+    and slow <= after.by_hand.pace <= fast
     and after.waiting <= before.waiting
     and (after.waiting == 0 or not calls_the_last(before, touch))
     and every gate: Gate {
@@ -175,14 +172,14 @@ spec fn has_played(before: Pilgrimage, after: Pilgrimage, touch: Touch, ticks: I
 spec fn calls_the_last(before: Pilgrimage, touch: Touch) -> Bool {
   before.waiting == 1
     and before.arrived == everyone - 1
-    and before.open_gates.is_empty()
+    and before.by_hand.gates.is_empty()
     and touch.is_for_the_last
     and not touch.gates.is_empty()
 }
 
 // The pace slides from where it was toward the touch's, unless the touch breaks a silence.
 spec fn paces(before: Pilgrimage, touch: Touch) -> (Pace, Pace) {
-  from = if before.open_gates.is_empty() { touch.pace } else { before.pace }
+  from = if before.by_hand.gates.is_empty() { touch.pace } else { before.by_hand.pace }
   (min(from, touch.pace), max(from, touch.pace))
 }
 
@@ -208,7 +205,7 @@ spec fn has_admitted(
 // over. A gate that breaks a silence has its first beat at once, if nobody is in the way.
 spec fn beaten(before: Pilgrimage, after: Pilgrimage, gate: Gate) -> Int {
   stepped = after.bridge(gate).boarded - before.bridge(gate).boarded
-  is_at_once = before.open_gates.is_empty() and is_clear(before)
-  start = if is_at_once { spacing } else { before.bridge(gate).phase }
-  stepped * spacing + after.bridge(gate).phase - start
+  is_at_once = before.by_hand.gates.is_empty() and before.is_clear(:hands)
+  start = if is_at_once { spacing } else { before.by_hand.phase(gate) }
+  stepped * spacing + after.by_hand.phase(gate) - start
 }

@@ -154,7 +154,7 @@ test "a slide from one end to the other settles within half a second" {
   _ = record_stereo(edit instrument, 1)
   instrument.play(Touch { gates: [:a], pace: to })
   _ = record_stereo(edit instrument, sample_rate / 2)
-  expect instrument.pilgrimage.pace == to
+  expect instrument.pilgrimage.by_hand.pace == to
 }
 
 test "the sound is the same in blocks of any size" (sizes: List<u8>) {

@@ -90,7 +90,7 @@ fn perform_silently() {
   loop {
     touch = hands.touch
     pilgrimage.direct(touch.gates, touch.pace, is_for_the_last: touch.is_for_the_last)
-    await next_frame_or_change(pilgrimage.open_gates)
+    await next_frame_or_change(pilgrimage.by_hand.gates)
     due = (Clock.monotonic() - start).ms() * ticks_per_second / 1000
     if due == ticks { continue }
 
@@ -110,7 +110,7 @@ fn next_frame_or_change(gates: [Gate]) {
 }
 
 fn show(take pilgrimage: Pilgrimage) {
-  hands.mark_heard(pilgrimage.open_gates)
+  hands.mark_heard(pilgrimage.by_hand.gates)
   if pilgrimage.waiting < @latest.waiting { saves.advance_device(everyone - pilgrimage.waiting) }
   @latest = pilgrimage
 }

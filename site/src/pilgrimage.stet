@@ -1,5 +1,6 @@
 // The whole million: who is waiting, who is on which bridge, and who has arrived.
-import ./bridge { Bridge, Place, has_walked, longest_step, spacing, stroll }
+import ./bridge { Bridge, Phase, Place, Player, has_walked, longest_step, spacing, stroll }
+import ./pulse { Pulse }
 import ./tuning { Gate, Pace, Rate, one_a_second, slowest_pace, ticks_per_second }
 
 pub const everyone = 1_000_000
@@ -10,9 +11,10 @@ pub type Pilgrimage {
   pub readonly waiting: Headcount,
   pub readonly arrived: Headcount,
   bridges: List<Bridge>,
-  pub readonly open_gates: List<Gate> = [],
-  pub readonly pace: Pace = slowest_pace,
-  // Whether those gates were opened for the last pilgrim, and not left open after the crowd.
+  // The two players, who share the crowd and the bridges.
+  pub readonly by_hand: Pulse = Pulse(),
+  pub readonly by_loop: Pulse = Pulse(),
+  // Whether the hands' gates were opened for the last pilgrim, and not left open after the crowd.
   pub readonly is_for_the_last: Bool = false,
 }
   claim @bridges.size == Gate.all.size
@@ -21,9 +23,11 @@ pub type Pilgrimage {
   claim every bridge in @bridges { 0 <= bridge.boarded <= everyone - @waiting }
   // The last pilgrim crosses alone: once nobody is waiting, all of the others have arrived.
   claim if @waiting == 0 { @arrived >= everyone - 1 }
-  // However long the crowd's gates stay open, the last pilgrim waits.
+  // However long the crowd's gates stay open, and whatever the loop does, the last pilgrim waits.
   claim every method {
-    if old @waiting > 0 and not old @is_for_the_last { @waiting > 0 }
+    if old @waiting > 0 and (not old @is_for_the_last or old @by_hand.gates.is_empty()) {
+      @waiting > 0
+    }
   }
 
   // Nothing moves anyone back, or takes them off a bridge from more than a step short of its end.
@@ -33,13 +37,9 @@ pub type Pilgrimage {
     }
   }
 
-  claim every pub method {
-    if is_in_step(old self) { is_in_step(self) }
-  }
-
 pub fn Pilgrimage.new(arrived: Headcount = 0) -> Pilgrimage {
   claim result.arrived == arrived and result.waiting == everyone - arrived
-  claim is_in_step(result)
+  claim is_settled(result)
 
   Pilgrimage { waiting: everyone - arrived, arrived, bridges: List.filled(Gate.all.size, Bridge()) }
 }
@@ -52,32 +52,46 @@ pub fn Pilgrimage.crossing(self) -> Int {
   @bridges.sum(bridge => bridge.walkers.size)
 }
 
-// The last pilgrim is never hurried, whatever the pace.
-pub fn Pilgrimage.rate(self, gate: Gate) -> Rate {
-  gate.rate(if @waiting == 0 { slowest_pace } else { @pace })
+pub fn Pilgrimage.is_open(self, gate: Gate) -> Bool {
+  @by_hand.gates.has(gate) or @by_loop.gates.has(gate)
 }
 
-// A gate that opens after a silence lets its first pilgrim on at once. One that joins others waits
-// for its place in their rhythm.
-pub fn Pilgrimage.direct(edit self, open_gates: [Gate], pace: Pace, is_for_the_last: Bool = false) {
-  claim @open_gates == open_gates and @pace == pace and @is_for_the_last == is_for_the_last
-  claim @waiting == old @waiting and @arrived == old @arrived
-  claim every gate: Gate { @bridge(gate).walkers == (old self).bridge(gate).walkers }
-  claim every gate: Gate { @bridge(gate).boarded == (old self).bridge(gate).boarded }
-  claim if old @open_gates.is_empty() and not open_gates.is_empty() and is_clear(old self) {
-    every gate: Gate { @bridge(gate).phase == spacing }
-  } else {
-    identical(@bridges, old @bridges)
-  }
+// The hands win a bridge that both players want. A shut one keeps the pace of whoever last used it.
+pub fn Pilgrimage.keeper(self, gate: Gate) -> Player {
+  if @by_hand.gates.has(gate) { return :hands }
+  if @by_loop.gates.has(gate) { :looper } else { @bridge(gate).sender }
+}
 
-  breaks_silence = @open_gates.is_empty() and not open_gates.is_empty()
-  if breaks_silence and @bridges.all(bridge => bridge.has_room()) {
-    for edit bridge in @bridges { bridge.restart_beat() }
-  }
+pub fn Pilgrimage.pulse_at(self, gate: Gate) -> read Pulse {
+  if @keeper(gate) == :hands { @by_hand } else { @by_loop }
+}
 
-  @open_gates = open_gates
-  @pace = pace
+pub fn Pilgrimage.phase(self, gate: Gate) -> Phase { @pulse_at(gate).phase(gate) }
+
+// The last pilgrim is never hurried, whatever the pace.
+pub fn Pilgrimage.rate(self, gate: Gate) -> Rate {
+  gate.rate(if @waiting == 0 { slowest_pace } else { @pulse_at(gate).pace })
+}
+
+// Sets what the hands are asking for.
+pub fn Pilgrimage.direct(edit self, gates: [Gate], pace: Pace, is_for_the_last: Bool = false) {
+  claim identical(self, Pilgrimage { ..old self, by_hand: @by_hand, is_for_the_last })
+  claim is_directed(old @by_hand, @by_hand, gates, pace, (old self).is_clear(:hands))
+
+  @by_hand.direct(gates, pace, @is_clear(:hands))
   @is_for_the_last = is_for_the_last
+}
+
+pub fn Pilgrimage.direct_loop(edit self, gates: [Gate], pace: Pace) {
+  claim identical(self, Pilgrimage { ..old self, by_loop: @by_loop })
+  claim is_directed(old @by_loop, @by_loop, gates, pace, (old self).is_clear(:looper))
+
+  @by_loop.direct(gates, pace, @is_clear(:looper))
+}
+
+// None of this player's pilgrims has stepped on so lately that they're still in the way.
+pub fn Pilgrimage.is_clear(self, player: Player) -> Bool {
+  @bridges.all(bridge => bridge.sender != player or bridge.has_room())
 }
 
 // One pilgrim's step onto the planks. `number` counts those who took this bridge before them, and
@@ -97,7 +111,7 @@ pub fn Footfall.moment(self) -> F64 {
 pub fn Pilgrimage.tick(edit self) -> List<Footfall> {
   // Everyone who leaves the near bank makes one footfall, and nothing else makes one.
   claim result.size == old @waiting - @waiting
-  claim every footfall in result { @open_gates.has(footfall.gate) }
+  claim every footfall in result { @is_open(footfall.gate) }
   claim every gate: Gate {
     stepped = @bridge(gate).boarded - (old self).bridge(gate).boarded
     result.count(footfall => footfall.gate == gate) == stepped
@@ -116,7 +130,8 @@ pub fn Pilgrimage.tick(edit self) -> List<Footfall> {
   claim every footfall in result { is_on_the_beat(footfall, old self, 1) }
 
   claim @arrived >= old @arrived
-  claim @open_gates == old @open_gates and @pace == old @pace
+  claim has_ticked(old @by_hand, @by_hand, 1) and has_ticked(old @by_loop, @by_loop, 1)
+  claim every gate: Gate { @keeper(gate) == (old self).keeper(gate) }
   claim every gate: Gate { keeps_time(old self, self, gate, 1) }
   claim every gate: Gate { walks_on(old self, self, gate, 1) }
   claim every gate: Gate { admits_the_last(old self, self, gate) }
@@ -125,30 +140,32 @@ pub fn Pilgrimage.tick(edit self) -> List<Footfall> {
   for done, gate in Gate.all {
     invariant every i in done..@bridges.size { identical(@bridges[i], old @bridges[i]) }
     invariant every footfall in footfalls { is_on_the_beat(footfall, old self, 1) }
-    invariant every other: Gate { Int(other) >= done or keeps_time(old self, self, other, 1) }
+    invariant every other: Gate { Int(other) >= done or takes_its_turn(old self, self, other) }
     invariant every other: Gate { Int(other) >= done or walks_on(old self, self, other, 1) }
-    invariant every other: Gate { Int(other) >= done or keeps_beat(old self, self, other) }
     invariant @arrived >= old @arrived and @is_for_the_last == old @is_for_the_last
     invariant every other: Gate { Int(other) >= done or admits_the_last(old self, self, other) }
 
     footfalls.append(@tick_bridge(gate))
   }
 
-  proof stays_in_step(old self, self)
+  @by_hand.tick()
+  @by_loop.tick()
   footfalls
 }
 
 // Lets time pass with nobody listening.
 pub fn Pilgrimage.pass(edit self, ticks: Size) {
-  claim @open_gates == old @open_gates and @pace == old @pace and @waiting <= old @waiting
+  claim has_ticked(old @by_hand, @by_hand, ticks) and has_ticked(old @by_loop, @by_loop, ticks)
+  claim @waiting <= old @waiting
+  claim every gate: Gate { @keeper(gate) == (old self).keeper(gate) }
   claim every gate: Gate { keeps_time(old self, self, gate, ticks) }
   claim every gate: Gate { walks_on(old self, self, gate, ticks) }
 
   // So in any one second, the number who step on is less than one away from the rate.
-  claim every gate in @open_gates {
+  claim every gate: Gate {
     stepped = @bridge(gate).boarded - (old self).bridge(gate).boarded
-    if ticks == ticks_per_second and @waiting > 1 {
-      (stepped - 1) * one_a_second < gate.rate(@pace) < (stepped + 1) * one_a_second
+    if ticks == ticks_per_second and @waiting > 1 and @is_open(gate) and is_ready(old self, gate) {
+      (stepped - 1) * one_a_second < @rate(gate) < (stepped + 1) * one_a_second
     }
   }
 
@@ -160,14 +177,15 @@ fn Pilgrimage.tick_bridge(edit self, gate: Gate) -> List<Footfall> {
     footfall.gate == gate and is_on_the_beat(footfall, old self, 1)
   }
 
-  claim keeps_time(old self, self, gate, 1) and walks_on(old self, self, gate, 1)
-  claim keeps_beat(old self, self, gate) and admits_the_last(old self, self, gate)
+  claim takes_its_turn(old self, self, gate) and walks_on(old self, self, gate, 1)
+  claim admits_the_last(old self, self, gate)
   claim never panics
 
   rate = @rate(gate)
   allowed = @allowed_through(gate)
   first = @bridge(gate).boarded
-  traffic = @bridges[Int(gate)].tick(rate, allowed)
+  (player, phase) = (@keeper(gate), @phase(gate))
+  traffic = @bridges[Int(gate)].tick(player, phase, rate, allowed)
   @waiting -= traffic.newcomers.size
   @arrived += traffic.landed
   prove every place in traffic.newcomers { 0 < place <= rate }
@@ -179,88 +197,105 @@ fn Pilgrimage.tick_bridge(edit self, gate: Gate) -> List<Footfall> {
   })
 }
 
-// One pilgrim is held back until all of the others have arrived, and a gate is opened for him.
+// One pilgrim is held back until all of the others have arrived, and a hand opens a gate for him.
 fn Pilgrimage.allowed_through(self, gate: Gate) -> Size {
-  if not @open_gates.has(gate) or @waiting == 0 { return 0 }
-  if @arrived == everyone - 1 and @is_for_the_last { 1 } else { @waiting - 1 }
+  if not @is_open(gate) or @waiting == 0 { return 0 }
+  is_called = @is_for_the_last and @by_hand.gates.has(gate)
+  if @arrived == everyone - 1 and is_called { 1 } else { @waiting - 1 }
+}
+
+// A gate that breaks its own player's silence has its first beat at once, and one that joins others
+// leaves the beat alone.
+pub spec fn is_directed(
+  before: Pulse,
+  after: Pulse,
+  gates: [Gate],
+  pace: Pace,
+  is_clear: Bool,
+) -> Bool {
+  is_at_once = before.gates.is_empty() and not gates.is_empty() and is_clear
+  after.gates == gates and after.pace == pace and every gate: Gate {
+    after.phase(gate) == if is_at_once { spacing } else { before.phase(gate) }
+  }
+}
+
+// A player's beats go on at their own pace, whoever has the bridges.
+pub spec fn has_ticked(before: Pulse, after: Pulse, ticks: Int) -> Bool {
+  after.gates == before.gates and after.pace == before.pace and every gate: Gate {
+    (after.phase(gate) - before.phase(gate) - ticks * gate.rate(before.pace)) % spacing == 0
+  }
+}
+
+spec fn is_ready(pilgrimage: Pilgrimage, gate: Gate) -> Bool {
+  pilgrimage.bridge(gate).is_ready(pilgrimage.phase(gate))
+}
+
+// Every bridge was last used by the hands, and is ready for their next beat.
+pub spec fn is_settled(pilgrimage: Pilgrimage) -> Bool {
+  pilgrimage.waiting == 0 or every gate: Gate {
+    bridge = pilgrimage.bridge(gate)
+    bridge.sender == :hands and bridge.is_ready(pilgrimage.by_hand.phase(gate))
+  }
 }
 
 // Until only the last pilgrim is left, an open gate lets one on for each beat, and its beats come
-// at exactly its rate. The part of a beat that's left over is carried in the phase. A shut gate
-// lets nobody on.
+// at exactly its keeper's rate. The part of a beat that's left over is carried in the phase. Only a
+// bridge that wasn't ready misses a beat, and then just the first. A shut gate lets nobody on.
 spec fn keeps_time(before: Pilgrimage, after: Pilgrimage, gate: Gate, ticks: Int) -> Bool {
-  stepped = after.bridge(gate).boarded - before.bridge(gate).boarded
-  carried = after.bridge(gate).phase - before.bridge(gate).phase
-  if before.open_gates.has(gate) {
-    after.waiting <= 1 or stepped * spacing + carried == ticks * gate.rate(before.pace)
-  } else {
-    stepped == 0
-  }
+  keeps_time_to(before, after, gate, ticks, after.phase(gate))
 }
 
-// Nobody has stepped on so lately that they're still in the way.
-pub spec fn is_clear(pilgrimage: Pilgrimage) -> Bool {
-  every bridge in pilgrimage.bridges {
-    every place in bridge.walkers { place >= spacing }
-  }
+// The same for one tick, before the players' beats have moved on.
+spec fn takes_its_turn(before: Pilgrimage, after: Pilgrimage, gate: Gate) -> Bool {
+  phase = (before.phase(gate) + gate.rate(before.pulse_at(gate).pace) - 1) % spacing + 1
+  keeps_time_to(before, after, gate, 1, phase)
+}
+
+spec fn keeps_time_to(
+  before: Pilgrimage,
+  after: Pilgrimage,
+  gate: Gate,
+  ticks: Int,
+  phase: Phase,
+) -> Bool {
+  (from, to) = (before.bridge(gate), after.bridge(gate))
+  stepped = to.boarded - from.boarded
+  due = before.phase(gate) + ticks * gate.rate(before.pulse_at(gate).pace) - phase
+  has_had_room = is_ready(before, gate) or due > 0
+  missed = if due > 0 and not is_ready(before, gate) { 1 } else { 0 }
+  to.sender == (if stepped == 0 { from.sender } else { before.keeper(gate) })
+    and (after.waiting == 0 or not has_had_room or to.is_ready(phase))
+    and if before.is_open(gate) {
+      after.waiting <= 1 or (stepped + missed) * spacing == due
+    } else {
+      stepped == 0
+    }
 }
 
 // Once the others are across, the last pilgrim takes the first beat at a gate that's open for him.
 spec fn admits_the_last(before: Pilgrimage, after: Pilgrimage, gate: Gate) -> Bool {
-  is_due = before.bridge(gate).phase + gate.rate(before.pace) > spacing
-  is_open = before.open_gates.has(gate) and before.is_for_the_last
+  is_due = before.by_hand.phase(gate) + gate.rate(before.by_hand.pace) > spacing
+  is_open = before.by_hand.gates.has(gate) and before.is_for_the_last
   not (is_due and is_open and before.arrived >= everyone - 1) or after.waiting == 0
-}
-
-// While anyone is waiting, all of the gates' beats are divisions of one bar, so two against three
-// meet on every other beat of the slower, however the gates and the pace have been played.
-pub spec fn is_in_step(pilgrimage: Pilgrimage) -> Bool {
-  pilgrimage.waiting == 0 or every gate: Gate {
-    (pilgrimage.bridge(gate).phase - gate.beats * phase_of_bar(pilgrimage)) % spacing == 0
-  }
-}
-
-// No gate has one beat to the bar, but these four add up to one: 27 - 24 + 30 - 32.
-spec fn phase_of_bar(it: Pilgrimage) -> Int {
-  it.bridge(:s).phase - it.bridge(:a).phase + it.bridge(:d).phase - it.bridge(:f).phase
-}
-
-// A gate's beats go on through a tick, even if it's shut.
-spec fn keeps_beat(before: Pilgrimage, after: Pilgrimage, gate: Gate) -> Bool {
-  carried = after.bridge(gate).phase - before.bridge(gate).phase
-  after.waiting == 0 or (carried - gate.rate(before.pace)) % spacing == 0
-}
-
-proof fn stays_in_step(before: Pilgrimage, after: Pilgrimage) {
-  require after.waiting <= before.waiting, every gate: Gate { keeps_beat(before, after, gate) }
-
-  claim if is_in_step(before) { is_in_step(after) }
-
-  if after.waiting > 0 and is_in_step(before) {
-    prove keeps_beat(before, after, :a) and keeps_beat(before, after, :s)
-    prove keeps_beat(before, after, :d) and keeps_beat(before, after, :f)
-    prove (phase_of_bar(after) - phase_of_bar(before) - before.pace) % spacing == 0
-    prove every gate: Gate {
-      (after.bridge(gate).phase - gate.beats * phase_of_bar(after)) % spacing == 0
-    }
-  }
 }
 
 // Nobody on this gate's bridge stops, overtakes or falls in. They all walk at a stroll plus the
 // gate's rate, except that the last pilgrim takes the slowest rate.
 spec fn walks_on(before: Pilgrimage, after: Pilgrimage, gate: Gate, ticks: Int) -> Bool {
-  least = stroll + gate.rate(if after.waiting == 0 { slowest_pace } else { before.pace })
-  most = stroll + gate.rate(if before.waiting == 0 { slowest_pace } else { before.pace })
+  pace = before.pulse_at(gate).pace
+  least = stroll + gate.rate(if after.waiting == 0 { slowest_pace } else { pace })
+  most = stroll + gate.rate(if before.waiting == 0 { slowest_pace } else { pace })
   has_walked(before.bridge(gate), after.bridge(gate), ticks * least, ticks * most)
 }
 
-// Says that a footfall has its gate's rate, and fell just as its pilgrim's beat came, in the last
+// Says that a footfall has its keeper's rate, and fell just as its pilgrim's beat came, in the last
 // of this many ticks from `start`.
 spec fn is_on_the_beat(footfall: Footfall, start: Pilgrimage, ticks: Int) -> Bool {
-  bridge = start.bridge(footfall.gate)
-  beats = footfall.number - bridge.boarded + 1
-  footfall.rate == footfall.gate.rate(start.pace)
-    and bridge.phase + ticks * footfall.rate - footfall.walked == beats * spacing
+  gate = footfall.gate
+  missed = if is_ready(start, gate) { 0 } else { 1 }
+  beats = missed + footfall.number - start.bridge(gate).boarded + 1
+  footfall.rate == gate.rate(start.pulse_at(gate).pace)
+    and start.phase(gate) + ticks * footfall.rate - footfall.walked == beats * spacing
 }
 
 // At a steady pace, any two footfalls at a gate are exactly one beat apart for each pilgrim from

@@ -75,9 +75,65 @@ test "however they're played, the bridges stay in step" (moves: List<(List<Gate>
       expect pilgrimage.tick().all(footfall => 0.0 <= footfall.moment() < 1.0)
     }
 
-    first = pilgrimage.bridge(:a).phase
+    first = pilgrimage.phase(:a)
     for gate in Gate.all {
-      expect (pilgrimage.bridge(gate).phase * 24 - first * gate.beats) % spacing == 0
+      expect (pilgrimage.phase(gate) * 24 - first * gate.beats) % spacing == 0
     }
   }
+}
+
+test "each player has their own pace, and their own beat" {
+  var pilgrimage = Pilgrimage()
+  pilgrimage.direct_loop([:a], 200)
+  expect listen(edit pilgrimage, 75) == "a0"
+  pilgrimage.direct([:k], 150)
+  expect listen(edit pilgrimage, 75) == "k0"
+  pilgrimage.direct_loop([:a, :g], 200)
+  pilgrimage.direct([:f, :k], 150)
+  expect listen(edit pilgrimage, 226) == "a100 k133 g267 f300 k467 a600 g600"
+}
+
+test "a gate breaks its own player's silence at once, while the other pours people on" {
+  var pilgrimage = Pilgrimage()
+  is_loop_first = each(true, false)
+  if is_loop_first { pilgrimage.direct_loop([:k], 25_600) } else { pilgrimage.direct([:k], 25_600) }
+  pilgrimage.pass(123)
+  if is_loop_first { pilgrimage.direct([:f], 100) } else { pilgrimage.direct_loop([:f], 100) }
+  expect listen(edit pilgrimage, 1).starts_with("f0 k")
+}
+
+test "the hands win a bridge, and the loop has it back on its own next beat" {
+  var pilgrimage = Pilgrimage()
+  pilgrimage.direct_loop([:a, :g], 200)
+  expect listen(edit pilgrimage, 75) == "a0 g0"
+  pilgrimage.direct([:a], 400)
+  expect listen(edit pilgrimage, 225) == "a0 g133 a250 g467 a500"
+  pilgrimage.direct([], 400)
+  expect listen(edit pilgrimage, 76) == "a200 g200"
+}
+
+test "a bridge that changes hands misses a beat only just after a footfall" {
+  var pilgrimage = Pilgrimage()
+  pilgrimage.direct_loop([:a], 100)
+  ticks = each(1..20)
+  pilgrimage.pass(ticks)
+  pilgrimage.direct([:a], 100)
+  expect listen(edit pilgrimage, 376) == if ticks <= 12 { "a1000" } else { "a0 a1000" }
+}
+
+test "a shut bridge keeps the pace of whoever last used it" {
+  var pilgrimage = Pilgrimage()
+  pilgrimage.direct_loop([:a], 25_600)
+  pilgrimage.pass(1)
+  pilgrimage.direct_loop([], 25_600)
+  expect pilgrimage.rate(:a) == 256 * one_a_second and pilgrimage.rate(:k) == 2 * one_a_second
+}
+
+test "the last pilgrim takes only a gate that a hand has opened" {
+  var pilgrimage = Pilgrimage(arrived: everyone - 1)
+  pilgrimage.direct([], 100, is_for_the_last: true)
+  pilgrimage.direct_loop(Gate.all, fastest_pace)
+  expect listen(edit pilgrimage, 375) == ""
+  pilgrimage.direct([:k], 100, is_for_the_last: true)
+  expect listen(edit pilgrimage, 375) == "k0"
 }

@@ -11,7 +11,8 @@ pub fn count_one_second(
 ) -> Int {
   require touches.size * block.size == 2 * sample_rate
   require touches.all(touch => touch.pace == pace and touch.gates.has(gate))
-  require instrument.pilgrimage.pace == pace or instrument.pilgrimage.open_gates.is_empty()
+  require instrument.pilgrimage.by_hand.pace == pace
+    or instrument.pilgrimage.by_hand.gates.is_empty()
 
   // In any one second at a steady pace, the number who step on is less than one away from the rate.
   claim if instrument.pilgrimage.waiting > 1 {
@@ -44,8 +45,8 @@ spec fn has_held(
   ticks: Int,
 ) -> Bool {
   if ticks == 0 { return identical(after, before) }
-  after.pace == pace
-    and after.open_gates.has(gate)
+  after.by_hand.pace == pace
+    and after.by_hand.gates.has(gate)
     and (after.waiting <= 1 or beaten(before, after, gate) == ticks * gate.rate(pace))
 }
 
