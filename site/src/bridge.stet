@@ -37,7 +37,7 @@ pub fn Bridge.new() -> Bridge { Bridge {} }
 pub data Traffic { newcomers: List<Place>, landed: Size }
 
 // Whether there will be room for one more by the next beat. A steady stream always leaves it, so
-// this is false only when the bridge has changed hands, and has another beat.
+// this is false only when a beat has just been restarted, or the bridge has changed hands.
 pub fn Bridge.is_ready(self, phase: Phase) -> Bool {
   @walkers.last() is not some(place) or place + stroll >= phase
 }

@@ -205,7 +205,7 @@ spec fn has_admitted(
 // over. A gate that breaks a silence has its first beat at once, if nobody is in the way.
 spec fn beaten(before: Pilgrimage, after: Pilgrimage, gate: Gate) -> Int {
   stepped = after.bridge(gate).boarded - before.bridge(gate).boarded
-  is_at_once = before.by_hand.gates.is_empty() and before.is_clear(:hands)
+  is_at_once = before.by_hand.gates.is_empty() and before.is_clear()
   start = if is_at_once { spacing } else { before.by_hand.phase(gate) }
   stepped * spacing + after.by_hand.phase(gate) - start
 }

@@ -76,22 +76,23 @@ pub fn Pilgrimage.rate(self, gate: Gate) -> Rate {
 // Sets what the hands are asking for.
 pub fn Pilgrimage.direct(edit self, gates: [Gate], pace: Pace, is_for_the_last: Bool = false) {
   claim identical(self, Pilgrimage { ..old self, by_hand: @by_hand, is_for_the_last })
-  claim is_directed(old @by_hand, @by_hand, gates, pace, (old self).is_clear(:hands))
+  claim is_directed(old @by_hand, @by_hand, gates, pace, (old self).is_clear())
 
-  @by_hand.direct(gates, pace, @is_clear(:hands))
+  @by_hand.direct(gates, pace, @is_clear())
   @is_for_the_last = is_for_the_last
 }
 
+// The loop's beat takes no notice of who is on the bridges, so that the hands can't disturb it.
 pub fn Pilgrimage.direct_loop(edit self, gates: [Gate], pace: Pace) {
   claim identical(self, Pilgrimage { ..old self, by_loop: @by_loop })
-  claim is_directed(old @by_loop, @by_loop, gates, pace, (old self).is_clear(:looper))
+  claim is_directed(old @by_loop, @by_loop, gates, pace, true)
 
-  @by_loop.direct(gates, pace, @is_clear(:looper))
+  @by_loop.direct(gates, pace, true)
 }
 
-// None of this player's pilgrims has stepped on so lately that they're still in the way.
-pub fn Pilgrimage.is_clear(self, player: Player) -> Bool {
-  @bridges.all(bridge => bridge.sender != player or bridge.has_room())
+// Nobody whom the hands sent has stepped on so lately that they're still in the way.
+pub fn Pilgrimage.is_clear(self) -> Bool {
+  @bridges.all(bridge => bridge.sender != :hands or bridge.has_room())
 }
 
 // One pilgrim's step onto the planks. `number` counts those who took this bridge before them, and

@@ -14,8 +14,8 @@ pub fn Pulse.new() -> Pulse { Pulse {} }
 // How near a gate is to its next beat. Its beats go on even while it's shut.
 pub fn Pulse.phase(self, gate: Gate) -> Phase { (gate.beats * @bar - 1) % spacing + 1 }
 
-// A gate that breaks a silence has its first beat at once, unless the player's latest pilgrims are
-// still in the way. One that joins others waits for its place in their rhythm.
+// A gate that breaks a silence has its first beat at once, if the way is clear. One that joins
+// others waits for its place in their rhythm.
 pub fn Pulse.direct(edit self, gates: [Gate], pace: Pace, is_clear: Bool) {
   claim @gates == gates and @pace == pace
   spec restarts = old @gates.is_empty() and not gates.is_empty() and is_clear
