@@ -1,7 +1,9 @@
 // Turns the pilgrimage into sound. This runs on the audio thread, where the same ticks that count
 // the pilgrims make the samples, so the count and the sound can't drift apart.
-import ./bridge { has_walked, spacing, stroll }
-import ./pilgrimage { Pilgrimage, everyone }
+import ./bridge { Phase, has_walked, longest_step, spacing, stroll }
+import ./looper { Command, Looper, plays_in_time }
+import ./phrase { Phrase }
+import ./pilgrimage { Pilgrimage, everyone, is_settled }
 import ./timber { Timber, sample_rate, tick_samples }
 import ./tuning { Gate, Pace, one_a_second, per_second, slowest_pace, ticks_per_second }
 
@@ -12,6 +14,7 @@ pub data Touch { gates: List<Gate>, pace: Pace, is_for_the_last: Bool = false }
 
 pub type Instrument {
   pub readonly pilgrimage: Pilgrimage,
+  pub readonly looper: Looper,
   touch: Touch,
   timbers: List<Timber>,
   // The latest tick's sound, left and right by turns, and how much of it has been played.
@@ -26,21 +29,23 @@ pub type Instrument {
     @pilgrimage.arrived >= old @pilgrimage.arrived
       and @pilgrimage.waiting <= old @pilgrimage.waiting
   }
-  // The last pilgrim waits for a touch that's meant for him.
+  // The last pilgrim waits for a touch that's meant for him, so the loop never sends him.
   claim every method {
-    if old @pilgrimage.waiting > 0 and not old @touch.is_for_the_last { @pilgrimage.waiting > 0 }
+    is_called = old @touch.is_for_the_last and not old @touch.gates.is_empty()
+    if old @pilgrimage.waiting > 0 and not is_called { @pilgrimage.waiting > 0 }
   }
   claim every method except [play] { identical(@touch, old @touch) }
   // Nobody moves except as the sound is made.
   claim every pub method except [fill] { identical(@pilgrimage, old @pilgrimage) }
 
-pub fn Instrument.new(take pilgrimage: Pilgrimage) -> Instrument {
+pub fn Instrument.new(take pilgrimage: Pilgrimage, take phrase: Phrase = Phrase()) -> Instrument {
   claim identical(result.pilgrimage, pilgrimage) and result.touch.gates.is_empty()
   claim result.is_at_rest()
 
   Instrument {
     touch: Touch { gates: [], pace: pilgrimage.by_hand.pace },
     pilgrimage,
+    looper: Looper(phrase),
     timbers: Gate.all.map(gate => Timber(gate)),
     stereo: List.filled(2 * tick_samples, 0.0),
     played: 2 * tick_samples,
@@ -53,11 +58,18 @@ pub fn Instrument.play(edit self, take touch: Touch) {
   @touch = touch
 }
 
+pub fn Instrument.command(edit self, command: Command) {
+  claim identical(self, Instrument { ..old self, looper: @looper })
+
+  @looper.obey(command)
+}
+
 // Fills a block of any size with the next samples, left and right by turns.
 pub fn Instrument.fill(edit self, edit block: [F32]) {
   spec ticks = (old self).ticks_to_fill(block.size)
   claim @played == old @played + block.size - ticks * 2 * tick_samples
-  claim has_played(old @pilgrimage, @pilgrimage, old @touch, ticks)
+  claim has_played(old @pilgrimage, @pilgrimage, old @touch, ticks, (old self).is_solo())
+  claim has_looped(old self, self, ticks)
 
   // A panic on the audio thread would end the sound, and stop everyone where they stand.
   claim never panics
@@ -70,7 +82,14 @@ pub fn Instrument.fill(edit self, edit block: [F32]) {
 
   for i, edit sample in block {
     invariant @played == old @played + i - (old self).ticks_to_fill(i) * 2 * tick_samples
-    invariant has_played(old @pilgrimage, @pilgrimage, old @touch, (old self).ticks_to_fill(i))
+    invariant has_played(
+      old @pilgrimage,
+      @pilgrimage,
+      old @touch,
+      (old self).ticks_to_fill(i),
+      (old self).is_solo(),
+    )
+    invariant has_looped(old self, self, (old self).ticks_to_fill(i))
     invariant if (old self).is_at_rest() and @pilgrimage.waiting == old @pilgrimage.waiting {
       @is_at_rest() and every earlier in block[..i] { earlier == 0.0 }
     }
@@ -79,7 +98,14 @@ pub fn Instrument.fill(edit self, edit block: [F32]) {
       spec before = @pilgrimage
       @sound_tick()
       @played = 0
-      proof plays_on(old @pilgrimage, before, @pilgrimage, @touch, (old self).ticks_to_fill(i))
+      proof plays_on(
+        old @pilgrimage,
+        before,
+        @pilgrimage,
+        @touch,
+        (old self).ticks_to_fill(i),
+        (old self).is_solo(),
+      )
     }
 
     sample = F32(@stereo[@played])
@@ -88,7 +114,9 @@ pub fn Instrument.fill(edit self, edit block: [F32]) {
 }
 
 fn Instrument.sound_tick(edit self) {
-  claim @played == old @played and has_played(old @pilgrimage, @pilgrimage, old @touch, 1)
+  claim @played == old @played
+    and has_played(old @pilgrimage, @pilgrimage, old @touch, 1, (old self).is_solo())
+  claim has_looped(old self, self, 1)
 
   // Each footfall strikes the planks once, nothing else does, and every bridge is then heard.
   claim Timber.strike.calls.size == old @pilgrimage.waiting - @pilgrimage.waiting
@@ -120,10 +148,12 @@ fn Instrument.sound_tick(edit self) {
       and @pilgrimage.by_hand.phase(@touch.gates[0]) == spacing
   }
 
-  // The more gates are open, the more softly everyone treads, so that a chord doesn't clip.
-  for footfall in @pilgrimage.tick() {
-    @timbers[Int(footfall.gate)].strike(footfall, F64(@touch.gates.size).pow(-0.5))
-  }
+  footfalls = @looper.tick(edit @pilgrimage)
+
+  // The more gates are open, whoever has them, the more softly everyone treads, so that a chord
+  // doesn't clip.
+  loudness = F64(Gate.all.count(gate => @pilgrimage.is_open(gate))).pow(-0.5)
+  for footfall in footfalls { @timbers[Int(footfall.gate)].strike(footfall, loudness) }
 
   @stereo.fill(0.0)
   for gate in Gate.all {
@@ -148,8 +178,24 @@ spec fn Instrument.ticks_to_fill(self, samples: Int) -> Int {
   max((samples - (2 * tick_samples - @played)).ceil_div(2 * tick_samples), 0)
 }
 
-// What this many ticks of one touch do to the pilgrimage.
-spec fn has_played(before: Pilgrimage, after: Pilgrimage, touch: Touch, ticks: Int) -> Bool {
+// No loop is playing, and none can start without a command.
+spec fn Instrument.is_solo(self) -> Bool { @looper.mode == :stopped }
+
+// The loop goes by the ticks alone, however they're divided among blocks and touches.
+spec fn has_looped(before: Instrument, after: Instrument, ticks: Int) -> Bool {
+  if ticks == 0 { return identical(after.looper, before.looper) }
+  plays_in_time(before.looper, after.looper, after.pilgrimage, ticks)
+}
+
+// What this many ticks of one touch do to the pilgrimage. It rules the gates that it holds, and in
+// a solo, the others too.
+spec fn has_played(
+  before: Pilgrimage,
+  after: Pilgrimage,
+  touch: Touch,
+  ticks: Int,
+  is_solo: Bool,
+) -> Bool {
   if ticks == 0 { return identical(after, before) }
   (slow, fast) = paces(before, touch)
   after.by_hand.gates == touch.gates
@@ -157,14 +203,16 @@ spec fn has_played(before: Pilgrimage, after: Pilgrimage, touch: Touch, ticks: I
     and slow <= after.by_hand.pace <= fast
     and after.waiting <= before.waiting
     and (after.waiting == 0 or not calls_the_last(before, touch))
+    and (is_settled(after) or not (is_solo and is_settled(before)))
     and every gate: Gate {
-      has_admitted(before, after, touch, ticks, gate)
-        and has_walked(
-          before.bridge(gate),
-          after.bridge(gate),
-          ticks * stroll,
-          ticks * (stroll + gate.rate(if before.waiting == 0 { slowest_pace } else { fast })),
-        )
+      (from, to) = (before.bridge(gate), after.bridge(gate))
+      if is_solo or touch.gates.has(gate) {
+        most = stroll + gate.rate(if before.waiting == 0 { slowest_pace } else { fast })
+        has_admitted(before, after, touch, ticks, gate)
+          and has_walked(from, to, ticks * stroll, ticks * most)
+      } else {
+        has_walked(from, to, ticks * stroll, ticks * longest_step)
+      }
     }
 }
 
@@ -184,7 +232,8 @@ spec fn paces(before: Pilgrimage, touch: Touch) -> (Pace, Pace) {
 }
 
 // A shut gate lets nobody on. Until only the last is left, an open one lets a pilgrim on at each
-// beat, at a rate between those of the two paces, which is exact if they're the same.
+// beat, at a rate between those of the two paces, which is exact if they're the same. A bridge
+// that's taken from the loop may miss one beat, and is then ready for all the rest.
 spec fn has_admitted(
   before: Pilgrimage,
   after: Pilgrimage,
@@ -197,15 +246,29 @@ spec fn has_admitted(
   }
 
   (slow, fast) = paces(before, touch)
+  is_ready = after.bridge(gate).is_ready(after.by_hand.phase(gate))
+  missed = if is_ready and not finds_room(before, gate) { spacing } else { 0 }
   after.waiting <= 1
-    or ticks * gate.rate(slow) <= beaten(before, after, gate) <= ticks * gate.rate(fast)
+    or ((is_ready or not finds_room(before, gate))
+      and ticks * gate.rate(slow) - missed
+        <= beaten(before, after, gate)
+        <= ticks * gate.rate(fast))
 }
 
 // Counts `spacing` for each pilgrim who has stepped on, and adds the part of a beat that's left
-// over. A gate that breaks a silence has its first beat at once, if nobody is in the way.
+// over.
 spec fn beaten(before: Pilgrimage, after: Pilgrimage, gate: Gate) -> Int {
   stepped = after.bridge(gate).boarded - before.bridge(gate).boarded
+  stepped * spacing + after.by_hand.phase(gate) - first_phase(before, gate)
+}
+
+// A gate that breaks the hands' silence has its first beat at once, if the way is clear.
+spec fn first_phase(before: Pilgrimage, gate: Gate) -> Phase {
   is_at_once = before.by_hand.gates.is_empty() and before.is_clear()
-  start = if is_at_once { spacing } else { before.by_hand.phase(gate) }
-  stepped * spacing + after.by_hand.phase(gate) - start
+  if is_at_once { spacing } else { before.by_hand.phase(gate) }
+}
+
+// Nobody whom the loop has just sent will be in the way of the hands' next beat at this gate.
+spec fn finds_room(before: Pilgrimage, gate: Gate) -> Bool {
+  before.bridge(gate).is_ready(first_phase(before, gate))
 }

@@ -169,3 +169,49 @@ test "a held gate keeps its rate while another comes and goes between the blocks
   touches = List.filled_by(375, i => Touch { gates: [Gate.h, :a][..1 + i % 2], pace: 26_400 })
   expect count_one_second(edit instrument, touches, edit block, :h, 26_400) == 440
 }
+
+// Records one touch for this many seconds, and then a rest, and leaves that looping.
+fn looping(gates: [Gate], pace: Pace, seconds: F64, rest: F64) -> Instrument {
+  var instrument = playing(gates, pace)
+  instrument.command(:record)
+  _ = record_stereo(edit instrument, (seconds * F64(sample_rate)).to_int_clamped(0, 1_000_000))
+  instrument.play(Touch { gates: [], pace })
+  _ = record_stereo(edit instrument, (rest * F64(sample_rate)).to_int_clamped(0, 1_000_000))
+  instrument.command(:record)
+  instrument
+}
+
+test "the loop knocks on its own beats in every round, with nobody touching the instrument" {
+  var instrument = looping([:a, :g], 200, 0.9, 1.1)
+  instrument.play(Touch { gates: [], pace: 51_200 })
+  for _ in 0..10 {
+    expect knocks(record_second(edit instrument) + record_second(edit instrument))
+      == [0, 333, 500, 666]
+  }
+
+  expect instrument.pilgrimage.waiting == 999_945
+  instrument.command(:stop)
+  expect knocks(record_second(edit instrument)).is_empty()
+}
+
+test "a note over a looped note makes two pitches, each from its own pace" {
+  var instrument = looping([:a], 11_000, 0.7, 0.0)
+  instrument.play(Touch { gates: [:d], pace: 25_600 })
+  _ = record_second(edit instrument)
+  before = instrument.pilgrimage.waiting
+  sound = record_second(edit instrument)
+  expect before - instrument.pilgrimage.waiting == 110 + 320
+  expect share_at(sound, 110) > 0.02 and share_at(sound, 320) > 0.05
+  harmonics = List.filled_by(20, i => share_at(sound, (i + 1) * 110))
+    + List.filled_by(10, i => share_at(sound, (i + 1) * 320))
+  expect math.sum(harmonics) > 0.98
+}
+
+test "two players' gates are as loud as one player's chord, give or take each pilgrim's tread" {
+  var duet = looping([:a, :d], 200, 0.4, 1.6), solo = playing([], 200)
+  _ = record_stereo(edit duet, 2 * sample_rate)
+  duet.play(Touch { gates: [:g, :k], pace: 200 })
+  solo.play(Touch { gates: [:a, :d, :g, :k], pace: 200 })
+  ratio = power(record_second(edit duet)[..5000]) / power(record_second(edit solo)[..5000])
+  expect 0.7 < ratio < 1.4
+}

@@ -1,7 +1,8 @@
 part of instrument
 
 // Plays a second as the audio thread does, with a touch before each block, and returns how many
-// stepped on at one gate. The other gates may do anything. This is only here to be proved.
+// stepped on at one gate. The other gates and the loop may do anything. This is only here to be
+// proved.
 pub fn count_one_second(
   edit instrument: Instrument,
   touches: [Touch],
@@ -15,7 +16,7 @@ pub fn count_one_second(
     or instrument.pilgrimage.by_hand.gates.is_empty()
 
   // In any one second at a steady pace, the number who step on is less than one away from the rate.
-  claim if instrument.pilgrimage.waiting > 1 {
+  claim if instrument.pilgrimage.waiting > 1 and finds_room(old instrument.pilgrimage, gate) {
     (result - 1) * one_a_second < gate.rate(pace) < (result + 1) * one_a_second
   }
 
@@ -36,6 +37,11 @@ pub fn count_one_second(
   instrument.pilgrimage.bridge(gate).boarded - first
 }
 
+// A new pilgrimage is settled, and a solo keeps it so. Then no beat is ever missed.
+pub proof fn settled_bridges_have_room(pilgrimage: Pilgrimage, gate: Gate) {
+  claim if pilgrimage.waiting > 0 and is_settled(pilgrimage) { finds_room(pilgrimage, gate) }
+}
+
 // One gate has been open for this many ticks, at a steady pace.
 spec fn has_held(
   before: Pilgrimage,
@@ -47,7 +53,9 @@ spec fn has_held(
   if ticks == 0 { return identical(after, before) }
   after.by_hand.pace == pace
     and after.by_hand.gates.has(gate)
-    and (after.waiting <= 1 or beaten(before, after, gate) == ticks * gate.rate(pace))
+    and (after.waiting <= 1
+      or not finds_room(before, gate)
+      or (finds_room(after, gate) and beaten(before, after, gate) == ticks * gate.rate(pace)))
 }
 
 // One more tick of the same touch goes on from where the others left off.
@@ -57,8 +65,10 @@ proof fn plays_on(
   after: Pilgrimage,
   touch: Touch,
   ticks: Int,
+  is_solo: Bool,
 ) {
-  require ticks >= 0, has_played(start, before, touch, ticks), has_played(before, after, touch, 1)
+  require ticks >= 0, has_played(start, before, touch, ticks, is_solo)
+  require has_played(before, after, touch, 1, is_solo)
 
-  claim has_played(start, after, touch, ticks + 1)
+  claim has_played(start, after, touch, ticks + 1, is_solo)
 }
