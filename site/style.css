@@ -12,6 +12,7 @@
   --faded: #aaa291;
   --rule: #453f36;
   --lantern: #f2c66d;
+  --moonlight: #8fc4ee;
 }
 
 body { background: var(--night); }
@@ -47,4 +48,10 @@ button[aria-pressed="true"] {
   border-color: var(--lantern);
   background: var(--lantern);
   color: var(--night);
+}
+
+.shortcut-hint { font-size: 0.8rem; font-style: italic; opacity: 0.7; }
+
+@media (hover: none) or (max-width: 400px) {
+  .shortcut-hint { display: none; }
 }

@@ -65,7 +65,7 @@ p { color: #d0c7b4; font-size: 1.05em; font-style: italic; }
   .above-buttons p { display: none; }
 }
 
-@container (max-height: 110px) {
+@container (max-height: 115px) {
   .above-buttons { display: none; }
 }
 

@@ -2,6 +2,7 @@
 import page
 import widgets/dialog
 import ./hands { Holder }
+import ./looper { Command }
 import ./performance
 import ./scenery/stage { Stage }
 import ./tuning { Gate }
@@ -29,6 +30,10 @@ pub fn key_down(event: KeyEvent) {
 
     // Otherwise Space would press whichever button was last clicked.
     Window.focus("instrument")
+  } else if event.code is "KeyR" | "KeyP" {
+    if not event.repeat {
+      work_the_loop(if event.code == "KeyR" { :record } else { :play })
+    }
   } else {
     match event.key {
       "ArrowUp" => hands.step(1)
@@ -37,7 +42,7 @@ pub fn key_down(event: KeyEvent) {
       "PageDown" => hands.step(-12)
       " " if page.exists("button:focus:not(.key)") => return
       " " => if not event.repeat { hands.toggle_propping() }
-      "Escape" => hands.shut_gates()
+      "Escape" => performance.hush()
       else => return
     }
   }
@@ -109,10 +114,28 @@ pub fn click(event: PointerEvent, gate: Gate) {
   }
 }
 
+// The looper may be a moment ahead of the page, so it's left to decide what a press means.
+fn work_the_loop(command: Command) {
+  if not performance.can_record { return }
+  performance.wake()
+  if hands.is_guided and (command == :record or performance.can_loop) { hands.shut_gates() }
+  performance.send(command)
+}
+
+// These buttons act as they go down, since a finger makes no click while others are on the keys.
+pub fn press_loop_button(event: PointerEvent, command: Command) {
+  if event.button == 0 { work_the_loop(command) }
+}
+
+pub fn click_loop_button(event: PointerEvent, command: Command) {
+  performance.wake()
+  if event.click_count == 0 { work_the_loop(command) }
+}
+
 pub action ask_to_begin_again() {
   skip if running
 
-  hands.shut_gates()
+  performance.hush()
   detail = "Everyone goes back to the near bank, and the river turns gray."
   if await dialog.confirm(
     "Begin again?",

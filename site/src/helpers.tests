@@ -1,4 +1,4 @@
-import test_tabs { BrowserTab, css, open_blank_tab }
+import test_tabs { BrowserTab, css, open_blank_tab, wait }
 import ./speakers { Speakers }
 
 // Without speakers the pilgrims follow the page's clock, which a test controls.
@@ -44,4 +44,27 @@ pub fn subtitle(tab: BrowserTab) -> List<Text> { tab.texts(css(".subtitle p")) }
 
 pub fn raise_octaves(tab: BrowserTab, octaves: Int) {
   for _ in 0..octaves { tab.press("pageup") }
+}
+
+// What the looper is doing, and the phrase's length and count.
+pub fn readout(tab: BrowserTab) -> List<Text> { tab.texts(css(".readout span")) }
+
+// Two seconds of A and G at the opening pace, which are held for the first 0.9.
+pub fn record_the_walk(tab: BrowserTab) {
+  tab.press("r")
+  for key in ["a", "g"] { tab.key_down(key) }
+  wait(900ms)
+  for key in ["a", "g"] { tab.key_up(key) }
+  wait(1100ms)
+  tab.press("r")
+}
+
+// Two seconds of A, D and G at 128, which are held throughout.
+pub fn record_the_chord(tab: BrowserTab) {
+  raise_octaves(tab, 6)
+  for key in ["a", "d", "g"] { tab.key_down(key) }
+  tab.press("r")
+  wait(2s)
+  tab.press("r")
+  for key in ["a", "d", "g"] { tab.key_up(key) }
 }

@@ -54,31 +54,29 @@
   text-transform: uppercase;
 }
 
-.buttons { display: flex; gap: 0.4rem; }
+.buttons { display: flex; gap: 0.4rem; margin-left: auto; }
 .buttons button { font-size: 0.9rem; }
 
 /* Its room is kept, or the bar could wrap as it appears, and move the gauge under a finger. */
 .held-pace { display: grid; width: 4.4rem; }
 .buttons .held-pace button { min-width: 0; padding-inline: 0; border-color: var(--lantern); color: var(--lantern); font-size: 0.8rem; }
 
-.shortcut-hint { font-size: 0.8rem; font-style: italic; opacity: 0.7; }
-
 .silent { margin: 0; color: var(--faded); font-size: 0.85rem; text-align: center; }
 
-@media (hover: none) or (max-width: 400px) {
-  .shortcut-hint { display: none; }
+@media (max-width: 1400px) {
+  .tally div { flex-direction: column; align-items: center; gap: 0; line-height: 1.2; }
+  .tally dd { text-align: center; }
 }
 
 @media (max-width: 1000px) {
   .key { grid-template-columns: minmax(0, 1fr); height: 4.3rem; padding: 0.2rem 0; }
-  .tally div { flex-direction: column; align-items: center; gap: 0; line-height: 1.2; }
-  .tally dd { text-align: center; }
 }
 
 @media (max-width: 720px) {
   .key { margin: 0 1px; }
   .ratio, .rate { font-size: 0.7rem; }
-  .tally, .buttons { width: 100%; justify-content: space-around; }
+  .tally { flex: auto; justify-content: space-around; gap: 0; }
+  .buttons { width: 100%; }
   .buttons button { flex: auto; padding-inline: 0.3rem; }
   .held-pace:not(:has(button)) { display: none; }
 }
@@ -87,4 +85,13 @@
   .keyboard { gap: 0.3rem; padding-bottom: 0.3rem; }
   .key { height: 3.2rem; }
   .letter { font-size: 1.1rem; }
+  .bar { row-gap: 0.2rem; }
+  .tally dd { font-size: 1rem; }
+}
+
+@media (max-height: 320px) and (max-width: 600px) {
+  .key { height: 2.6rem; padding: 0; }
+  .tally dt { font-size: 0.6rem; }
+  .tally dd { font-size: 0.8rem; }
+  .buttons button { min-height: 1.6rem; padding-block: 0; }
 }

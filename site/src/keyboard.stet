@@ -1,6 +1,7 @@
 // The keys, the tally and the buttons under the picture.
 import ./controls
 import ./hands
+import ./loop_deck { LoopDeck }
 import ./performance
 import ./pilgrimage { everyone }
 import ./recital
@@ -13,6 +14,7 @@ pub view Keyboard() {
     </div>
     <div class="bar">
       <Tally/>
+      <LoopDeck/>
       <Buttons/>
     </div>
     if performance.is_silent {

@@ -38,7 +38,9 @@ pub fn Looper.obey(edit self, command: Command) {
   }
 
   match (command, @mode) {
-    (:record, :stopped | :playing) => self = Looper { phrase: @phrase, mode: :waiting }
+    (:record, :stopped | :playing) => {
+      self = Looper { phrase: @phrase, mode: :waiting, draft: Phrase(number: @phrase.number + 1) }
+    }
     (:record, _) if 2 * @draft.length() >= ticks_per_second => {
       self = Looper { phrase: @draft, mode: :playing }
     }
@@ -90,6 +92,19 @@ fn Looper.direct(edit self, edit pilgrimage: Pilgrimage) {
 
 fn Looper.is_recording(self, pilgrimage: Pilgrimage) -> Bool {
   @mode == :recording or (@mode == :waiting and not pilgrimage.by_hand.gates.is_empty())
+}
+
+// What the page shows. While Record is on, `length` and `footfalls` are the recording's so far.
+pub data Progress { mode: Mode = :stopped, length: Int = 0, footfalls: Int = 0, position: Int = 0 }
+
+pub fn Looper.progress(self) -> Progress {
+  shown = if @mode.is_record_on() { @draft } else { @phrase }
+  Progress { mode: @mode, length: shown.length(), footfalls: shown.footfalls, position: @position }
+}
+
+// The phrase is large, so it's given only to someone who has another.
+pub fn Looper.phrase_unless(self, known: Int) -> Phrase? {
+  if @phrase.number == known { none } else { @phrase }
 }
 
 // After one or more ticks, a loop is just that much further round, and is asking for what was

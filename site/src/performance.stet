@@ -1,10 +1,12 @@
-// Keeps the instrument running. The pilgrimage itself lives on the audio thread. At each frame the
-// page sends it the player's touch, and gets back a copy to show.
+// Keeps the instrument running. The pilgrimage and the looper live on the audio thread. At each
+// frame the page sends that the player's touch and commands, and gets back a copy to show.
 import browser
 import runs
 import sound
 import ./hands
 import ./instrument { Instrument }
+import ./looper { Command, Looper, Progress }
+import ./phrase { Phrase }
 import ./pilgrimage { Pilgrimage, everyone }
 import ./saves
 import ./speakers { Output }
@@ -17,6 +19,17 @@ pub var is_paused = false
 
 var output: Output? = none
 
+pub var progress = Progress {}
+
+// Beginning again makes a new instrument, which is given this copy of the phrase.
+var kept_phrase = Phrase()
+
+var unsent: List<Command> = []
+
+// The last footfall is left to the player.
+pub live can_record = @has_begun and @latest.waiting > 1
+pub live can_loop = @can_record and @progress.length > 0 and not @progress.mode.is_record_on()
+
 // A browser allows sound only after a click or a key press, and may suspend it later, so every
 // press calls this.
 pub fn wake() {
@@ -25,8 +38,18 @@ pub fn wake() {
   resume()
 }
 
+pub fn send(command: Command) { @unsent.push(command) }
+
+// Shuts both players' gates, and drops an unfinished recording.
+pub fn hush() {
+  hands.shut_gates()
+  send(:stop)
+}
+
 pub fn begin_again() {
   hands.reset()
+  @unsent = []
+  @progress = Looper(@kept_phrase).progress()
   @has_begun = false
   @is_silent = false
   @latest = Pilgrimage()
@@ -64,48 +87,62 @@ task perform {
 
 // This returns only if the audio thread can't be started.
 fn perform_aloud(to: Output) {
-  arrived = @latest.arrived
+  (arrived, first_phrase) = (@latest.arrived, @kept_phrase)
   var (node, instrument) = await sound.keep(
     to.context,
-    () => Instrument(Pilgrimage(arrived: arrived)),
+    () => Instrument(Pilgrimage(arrived: arrived), phrase: first_phrase),
     Instrument.fill,
     channels: 2,
   ) else return
   node.connect(to.valley)
   loop {
-    touch = hands.touch
-    show(await instrument.run((edit it) => {
+    (touch, commands, known) = (hands.touch, take_unsent(), @kept_phrase.number)
+    (pilgrimage, loop_progress, new_phrase) = await instrument.run((edit it) => {
       it.play(touch)
-      it.pilgrimage
-    }))
+      for command in commands { it.command(command) }
+      (it.pilgrimage, it.looper.progress(), it.looper.phrase_unless(known))
+    })
 
+    show(pilgrimage)
+    show_loop(loop_progress, new_phrase)
     await next_frame_or_change(touch.gates)
   }
 }
 
 // With no audio thread, the page's own clock moves the pilgrims.
 fn perform_silently() {
-  var pilgrimage = copy @latest, ticks = 0
+  var pilgrimage = copy @latest, looper = Looper(@kept_phrase), ticks = 0
   start = Clock.monotonic()
   loop {
     touch = hands.touch
     pilgrimage.direct(touch.gates, touch.pace, is_for_the_last: touch.is_for_the_last)
+    for command in take_unsent() { looper.obey(command) }
+    show_loop(looper.progress(), looper.phrase_unless(@kept_phrase.number))
     await next_frame_or_change(pilgrimage.by_hand.gates)
     due = (Clock.monotonic() - start).ms() * ticks_per_second / 1000
     if due == ticks { continue }
 
+    while ticks < due and looper.mode != :stopped {
+      _ = looper.tick(edit pilgrimage)
+      ticks += 1
+    }
+
     // A tab may have been hidden for hours, but its bridges were empty after the first few seconds.
-    pilgrimage.pass(min(due - ticks, 20 * ticks_per_second))
+    for _ in 0..min(due - ticks, 20 * ticks_per_second) { _ = looper.tick(edit pilgrimage) }
     ticks = due
     show(copy pilgrimage)
   }
 }
 
+fn take_unsent() -> List<Command> { replace(edit @unsent, []) }
+
 // A key is passed on at once, since waiting for a frame would make the instrument feel slow.
 fn next_frame_or_change(gates: [Gate]) {
   await runs.race(
     () => { _ = await Window.next_frame() },
-    () => { await until hands.touch.gates != gates },
+    () => {
+      await until hands.touch.gates != gates or not @unsent.is_empty()
+    },
   )
 }
 
@@ -113,6 +150,11 @@ fn show(take pilgrimage: Pilgrimage) {
   hands.mark_heard(pilgrimage.by_hand.gates)
   if pilgrimage.waiting < @latest.waiting { saves.advance_device(everyone - pilgrimage.waiting) }
   @latest = pilgrimage
+}
+
+fn show_loop(loop_progress: Progress, take new_phrase: Phrase?) {
+  @progress = loop_progress
+  if new_phrase is some(found) { @kept_phrase = found }
 }
 
 // A reload keeps the count, and finds that those who were on the bridges have arrived. This saves
@@ -137,6 +179,6 @@ tested claim if hands.touch.is_for_the_last { @latest.waiting <= 1 }
 task shut_gates_when_hidden {
   loop {
     await Window.wait_for(["visibilitychange"])
-    if not Window.is_visible() { hands.shut_gates() }
+    if not Window.is_visible() { hush() }
   }
 }

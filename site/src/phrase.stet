@@ -7,6 +7,8 @@ pub const longest = 30 * ticks_per_second
 // A phrase is copied off the audio thread while that is playing. So each tick is just two numbers,
 // and the gates are listed only when they change.
 pub type Phrase {
+  // Each phrase has the next number after the one that it replaces.
+  pub readonly number: Int,
   chords: List<List<Gate>> = [],
   chord_numbers: List<Int> = [],
   paces: List<Pace> = [],
@@ -17,7 +19,7 @@ pub type Phrase {
   claim every number in @chord_numbers { 0 <= number < @chords.size }
   claim 0 <= @footfalls <= @paces.size * everyone
 
-pub fn Phrase.new() -> Phrase { Phrase {} }
+pub fn Phrase.new(number: Int = 0) -> Phrase { Phrase { number } }
 
 // This is in ticks.
 pub fn Phrase.length(self) -> Int { @paces.size }

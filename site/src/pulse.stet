@@ -19,7 +19,9 @@ pub fn Pulse.phase(self, gate: Gate) -> Phase { (gate.beats * @bar - 1) % spacin
 pub fn Pulse.direct(edit self, gates: [Gate], pace: Pace, is_clear: Bool) {
   claim @gates == gates and @pace == pace
   spec restarts = old @gates.is_empty() and not gates.is_empty() and is_clear
-  claim every gate: Gate { @phase(gate) == if restarts { spacing } else { (old self).phase(gate) } }
+  claim every gate: Gate {
+    @phase(gate) == if restarts { spacing } else { (old self).phase(gate) }
+  }
 
   if @gates.is_empty() and not gates.is_empty() and is_clear { @bar = spacing }
   @gates = gates

@@ -8,6 +8,7 @@ pub live can_play = performance.latest.waiting > 1
 
 pub fn toggle() {
   performance.wake()
+  performance.send(:stop)
   if hands.is_guided { hands.shut_gates() } else { hands.begin_guiding() }
 }
 
