@@ -29,6 +29,9 @@
 .key[aria-pressed="false"] { background: linear-gradient(#15120f, #2a231b); }
 .key[aria-pressed="true"] { box-shadow: 0 0 1.4rem #f2c66d66; }
 
+/* The loop's keys are outlined where the player's are filled, so it isn't only the color that differs. */
+.key.is-looped { background: #16283a; color: var(--moonlight); box-shadow: inset 0 0 0 2px var(--moonlight); }
+
 .letter { font-size: 1.45rem; line-height: 1; }
 .ratio, .rate { font-size: 0.8rem; line-height: 1; opacity: 0.75; }
 .rate::after { content: "/s"; }

@@ -31,9 +31,12 @@ pub view Keyboard() {
 
 view Key(gate: Gate) {
   letter = gate.name.upper_ascii()
+  is_looped = performance.looped_gates.has(gate) and not hands.open_gates.has(gate)
+  pace = if is_looped { performance.latest.by_loop.pace } else { hands.touch.pace }
 
   <button
     class="key"
+    class.is-looped={is_looped}
     aria-label="Gate {letter}"
     aria-pressed={hands.open_gates.has(gate)}
     // A finger that's still down can't start a page's sound, so it has to tap Begin first.
@@ -46,7 +49,7 @@ view Key(gate: Gate) {
   >
     <span class="ratio">{gate.ratio}</span>
     <span class="letter">{letter}</span>
-    <span class="rate">{rate_text(gate.rate(hands.touch.pace))}</span>
+    <span class="rate">{rate_text(gate.rate(pace))}</span>
   </button>
 }
 

@@ -7,8 +7,7 @@ button.play[aria-pressed="true"] { border-color: var(--moonlight); background: v
 /* Its size is fixed, or the bar could wrap as the words change, and move the gauge. */
 .readout {
   display: grid;
-  grid-template: 1.15em 1.15em 3px / auto auto;
-  justify-content: space-between;
+  grid-template: 1.15em 1.25em 3px / 1fr auto;
   width: 8.4rem;
   color: var(--faded);
   font-size: 0.75rem;

@@ -1,6 +1,7 @@
 import test_tabs { BrowserTab, css, wait }
 import ./helpers {
-  NoSpeakers, lit_keys, open_with_arrived, readout, record_the_chord, record_the_walk, tally,
+  NoSpeakers, height_of_octave, lit_keys, open_with_arrived, raise_octaves, rates, readout,
+  record_the_chord, record_the_walk, subtitle, tally,
 }
 import ./speakers { Speakers }
 
@@ -216,4 +217,100 @@ test "the loop leaves the last pilgrim to a tap, which the buttons can't make" {
   tab.press("f")
   wait(1s)
   expect tally(tab) == ["0", "1", "999,999"]
+}
+
+// The letters of the keys that are lit for the loop.
+fn looped_keys(tab: BrowserTab) -> Text { tab.texts(css(".key.is-looped .letter")).join("") }
+
+fn gauge(tab: BrowserTab) -> Text? { tab.attribute(css("#gauge"), "aria-valuetext") }
+
+test "the loop's keys are lit apart from mine and read its rate, and the gauge stays mine" {
+  set_time_limit(2m)
+  tab = begun()
+  record_the_walk(tab)
+  raise_octaves(tab, 7)
+  wait(200ms)
+  expect looped_keys(tab) == "AG" and lit_keys(tab) == ""
+  expect subtitle(tab)
+    == ["2 against 3: footsteps", "That's the loop. Open a gate to play over it."]
+
+  tab.key_down("d")
+  expect rates(tab) == ["2", "288", "320", "341.3", "3", "426.7", "480", "512"]
+  expect looped_keys(tab) == "AG" and lit_keys(tab) == "D"
+  expect gauge(tab) == "256 a second at the first gate"
+  expect subtitle(tab)[0] == "320 a second: a clear pitch"
+  expect spent_in(tab, 2s) == 640 + 5
+
+  tab.key_up("d")
+  tab.key_down("a")
+  expect looped_keys(tab) == "G" and lit_keys(tab) == "A" and rates(tab)[0] == "256"
+  tab.key_up("a")
+  wait(1s)
+  expect looped_keys(tab) == "" and rates(tab)[4] == "384" and subtitle(tab).is_empty()
+
+  for _ in 0..8 { tab.press("pagedown") }
+  tab.press("f")
+  expect spent_in(tab, 100ms) == 1
+}
+
+test "a recorded slide comes round, while the needle stays where I've put it" {
+  set_time_limit(2m)
+  tab = begun()
+  tab.point_at(css(".screen"), 100.0, height_of_octave(tab, 2))
+  tab.press("r")
+  tab.key_down("k")
+  for octave in 2..=6 {
+    tab.point_at(css(".screen"), 100.0, height_of_octave(tab, octave))
+    wait(600ms)
+  }
+
+  tab.key_up("k")
+  wait(1s)
+  tab.press("r")
+  raise_octaves(tab, 2)
+  for _ in 0..2 {
+    for rate in ["8", "16", "32", "64", "128"] {
+      wait(300ms)
+      expect looped_keys(tab) == "K" and rates(tab)[7] == rate
+      expect gauge(tab) == "256 a second at the first gate"
+      wait(300ms)
+    }
+
+    wait(100ms)
+    expect spent_in(tab, 900ms) == 0 and looped_keys(tab) == ""
+  }
+}
+
+test "pressing on a bridge opens its gate while only the loop has any open" {
+  tab = begun()
+  record_the_walk(tab)
+  wait(200ms)
+  tab.point_at(css(".screen"), 410.0, 340.0)
+  tab.pointer_down()
+  expect lit_keys(tab) == "S" and looped_keys(tab) == "AG"
+}
+
+test "a long readout fits a phone either way up, and never moves the gauge" {
+  set_time_limit(4m)
+  sizes = [(360, 640), (640, 360), (740, 360), (800, 360), (1130, 700)]
+  tab = begun()
+  tab.set_frame_rate(1)
+  raise_octaves(tab, 8)
+  for key in ["a", "s", "d", "f", "g", "h", "j", "k"] { tab.key_down(key) }
+  gauges = sizes.map(((width, height)) => {
+    tab.resize(width, height, pixel_ratio: 0.25)
+    tab.bounding_box(css("#gauge"))
+  })
+
+  tab.press("r")
+  wait(18s)
+  expect readout(tab) == ["Recording", "18.0 seconds", "108,288 pilgrims"]
+  for i, (width, height) in sizes {
+    tab.resize(width, height, pixel_ratio: 0.25)
+    expect tab.bounding_box(css("#gauge")) == gauges[i] and gauges[i].height > 150.0
+    expect not tab.overflows_horizontally(css("html, .bar, .readout, .bar button"))
+    for box in tab.bounding_boxes(css(".bar button, .readout span, progress")) {
+      expect box.x + box.width <= F64(width) and box.y + box.height <= F64(height)
+    }
+  }
 }

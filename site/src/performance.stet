@@ -30,6 +30,14 @@ var unsent: List<Command> = []
 pub live can_record = @has_begun and @latest.waiting > 1
 pub live can_loop = @can_record and @progress.length > 0 and not @progress.mode.is_record_on()
 
+// The loop's gates shut at the next tick after it stops, which may not come while the sound is
+// paused.
+pub live looped_gates: List<Gate> = if @progress.mode == :playing {
+  @latest.by_loop.gates
+} else {
+  []
+}
+
 // A browser allows sound only after a click or a key press, and may suspend it later, so every
 // press calls this.
 pub fn wake() {

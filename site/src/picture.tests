@@ -1,5 +1,5 @@
 import test_tabs { BrowserTab, TestColor, css, wait }
-import ./helpers { NoSpeakers, open_with_arrived, raise_octaves }
+import ./helpers { NoSpeakers, open_with_arrived, raise_octaves, record_the_walk }
 import ./speakers { Speakers }
 
 with test_tabs, Speakers = NoSpeakers {}
@@ -43,6 +43,25 @@ test "a note is a crowd that moves along its own bridge" {
   tab.key_up("d")
   wait(600ms)
   expect shows_walkers(tab, :d, 0.6) and not shows_walkers(tab, :d, 0.2)
+}
+
+// An open gate's lanterns are almost white.
+fn is_lantern_lit(tab: BrowserTab, gate: Gate) -> Bool {
+  size = stage_of(tab)
+  foot = size.on_bridge(gate, 0.0)
+  x = foot.x + min(0.3 * size.lane(), 1.15 * size.stature())
+  tab.color_at(css("#river"), x, foot.y - 1.2 * size.stature()).g > 220
+}
+
+test "the loop's gates open and shut in the picture" {
+  set_time_limit(2m)
+  tab = open_with_arrived(0, pixel_ratio: 1.0)
+  tab.click("Begin")
+  record_the_walk(tab)
+  wait(400ms)
+  expect Gate.all.filter(gate => is_lantern_lit(tab, gate)) == [Gate.a, :g]
+  wait(1200ms)
+  expect not Gate.all.any(gate => is_lantern_lit(tab, gate))
 }
 
 // Whether anyone is drawn in the middle of a row, at this share of the picture's height.

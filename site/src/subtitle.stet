@@ -18,6 +18,8 @@ pub view Subtitle() {
     if description is some(sound) {
       hint = if hands.is_guided { "Open any gate to take over." } else { sound.hint }
       <Lines headline={sound.headline} hint={hint}/>
+    } else if performance.progress.mode == :playing {
+      <LoopLines/>
     } else if performance.latest.arrived < practiced and not hands.is_guided {
       how = if hands.is_pace_held {
         "set the pace on the gauge"
@@ -27,6 +29,13 @@ pub view Subtitle() {
       <Lines headline="Hold a key to open its gate." hint="Try A and G together, and {how}."/>
     }
   }
+}
+
+// The player can't change the loop's pace, so the usual hints would mislead.
+view LoopLines() {
+  sound = describe(performance.looped_gates, performance.latest.by_loop.pace) else return
+
+  <Lines headline={sound.headline} hint="That's the loop. Open a gate to play over it."/>
 }
 
 view Lines(headline: Str, hint: Str) {
