@@ -11,9 +11,9 @@ async function tapKeys(tab, letters) {
   await moveOctaves(tab, -1)
   for (const [i, letter] of [...letters].entries()) {
     await tap(tab, `Key${letter}`)
-    await listenUntil(tab, `it.knocks > ${i}`)
+    await listenUntil(tab, `it.knocks.length > ${i}`)
     await hearQuiet(tab, 1.1)
-    assert.equal((await heard(tab)).knocks, i + 1)
+    assert.equal((await heard(tab)).knocks.length, i + 1)
   }
   return letters.length
 }
@@ -49,11 +49,11 @@ await withEar(async tab => {
   console.log("Hiding the tab ended the note.")
 
   // One more is still on a bridge when the page is reloaded.
-  const { knocks } = await heard(tab)
+  const knocks = (await heard(tab)).knocks.length
   await moveOctaves(tab, -8)
   await tab.key("keyDown", " ")
   await tap(tab, "KeyA")
-  await listenUntil(tab, `it.knocks > ${knocks}`)
+  await listenUntil(tab, `it.knocks.length > ${knocks}`)
   await waitForTally(tab, [999_999 - footfalls, 1, footfalls])
   await checkSpeakers(tab)
   await tab.reload()

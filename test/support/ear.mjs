@@ -9,7 +9,7 @@ function registerEar() {
 
   registerProcessor("ear", class extends AudioWorkletProcessor {
     isLow = true
-    heard = { seconds: 0, quietFor: 1, pulses: [], knocks: 0, peak: 0, echoPeak: 0, stray: 0 }
+    heard = { seconds: 0, quietFor: 1, pulses: [], knocks: [], peak: 0, echoPeak: 0, stray: 0 }
 
     constructor() {
       super()
@@ -43,7 +43,7 @@ function registerEar() {
         heard.pulses.push(heard.seconds)
       }
       if (Math.abs(sample) > 0.01) {
-        if (heard.quietFor > 0.05) heard.knocks++
+        if (heard.quietFor > 0.05) heard.knocks.push(heard.seconds)
         heard.quietFor = 0
       }
       heard.seconds += 1 / sampleRate

@@ -43,6 +43,23 @@ export const tap = (tab, code) => tab.evaluate(`
     document.querySelector("main").dispatchEvent(event)
   }`, { userGesture: true })
 
+export const keepBusy = (tab, seconds) =>
+  tab.evaluate(`for (const end = Date.now() + ${1000 * seconds}; Date.now() < end; );`)
+
+// A real click, which also moves the focus.
+export async function clickAt(tab, selector) {
+  const box = await tab.evaluate(`document.querySelector("${selector}").getBoundingClientRect().toJSON()`)
+  const press = { x: box.x + box.width / 2, y: box.y + box.height / 2, button: "left", clickCount: 1 }
+  for (const type of ["mousePressed", "mouseReleased"]) {
+    await tab.send("Input.dispatchMouseEvent", { type, ...press })
+  }
+}
+
+// An expression for what the looper is doing, and the phrase's length and count.
+export const readout = `[...document.querySelectorAll(".readout span")].map(it => it.textContent)`
+
+export const waitForLooper = (tab, state) => waitUntil(tab, `${readout}[0] === "${state}"`)
+
 // `preamble` runs before the page does, and `extraFiles` are served beside the site's own.
 export async function withPage({ preamble = "", extraFiles = {} }, play) {
   const server = createServer(async (request, response) => {
