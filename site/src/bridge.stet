@@ -138,4 +138,4 @@ fn walk(edit walkers: List<Place>, distance: Size) -> Size {
   landed
 }
 
-pub fn Bridge.has_room(self) -> Bool { @walkers.all(place => place >= spacing) }
+pub fn Bridge.has_room(self) -> Bool { @walkers.last() is not some(place) or place >= spacing }

@@ -1,5 +1,6 @@
 // Turns the pilgrimage into sound. This runs on the audio thread, where the same ticks that count
 // the pilgrims make the samples, so the count and the sound can't drift apart.
+import ./balance { Balance }
 import ./bridge { Phase, has_walked, longest_step, spacing, stroll }
 import ./looper { Command, Looper, plays_in_time }
 import ./phrase { Phrase }
@@ -16,6 +17,7 @@ pub type Instrument {
   pub readonly pilgrimage: Pilgrimage,
   pub readonly looper: Looper,
   touch: Touch,
+  balance: Balance = Balance(),
   timbers: List<Timber>,
   // The latest tick's sound, left and right by turns, and how much of it has been played.
   stereo: List<F64>,
@@ -149,10 +151,7 @@ fn Instrument.sound_tick(edit self) {
   }
 
   footfalls = @looper.tick(edit @pilgrimage)
-
-  // The more gates are open, whoever has them, the more softly everyone treads, so that a chord
-  // doesn't clip.
-  loudness = F64(Gate.all.count(gate => @pilgrimage.is_open(gate))).pow(-0.5)
+  loudness = @balance.tick(@pilgrimage)
   for footfall in footfalls { @timbers[Int(footfall.gate)].strike(footfall, loudness) }
 
   @stereo.fill(0.0)

@@ -67,9 +67,20 @@ fn echo_of(sound: [F64], channel: Int) -> List<F64> {
 // The keys that are held, at what pace, and for how many ticks.
 type Phrase = List<(Text, Pace, Int)>
 
-// What one speaker gets from the instrument, without the echo.
-fn play(phrase: Phrase, channel: Int) -> List<F64> {
-  var instrument = Instrument(Pilgrimage()), sound = List<F64>()
+// What one speaker gets from the instrument, without the echo. A loop starts along with the phrase.
+fn play(phrase: Phrase, channel: Int, looped: Phrase = []) -> List<F64> {
+  var recorder = Instrument(Pilgrimage())
+  recorder.command(:record)
+  _ = play_on(edit recorder, looped, channel)
+  recorder.command(:record)
+  var instrument = Instrument(Pilgrimage(), phrase: recorder.looper.phrase)
+  instrument.command(:play)
+  expect (instrument.looper.mode == :playing) == not looped.is_empty()
+  play_on(edit instrument, phrase, channel)
+}
+
+fn play_on(edit instrument: Instrument, phrase: Phrase, channel: Int) -> List<F64> {
+  var sound = List<F64>()
   for (keys, pace, ticks) in phrase {
     instrument.play(Touch { gates: Gate.all.filter(gate => keys.contains(gate.name)), pace })
     var block = List.filled(2 * tick_samples * ticks, F32(0.0))
@@ -88,10 +99,10 @@ fn peak(sound: [F64]) -> F64 {
 
 fn mix(a: [F64], b: [F64]) -> List<F64> { List.filled_by(a.size, i => a[i] + b[i]) }
 
-fn peak_at_the_speakers(phrase: Phrase) -> F64 {
+fn peak_at_the_speakers(phrase: Phrase, looped: Phrase = []) -> F64 {
   var loudest = 0.0
   for channel in 0..2 {
-    sound = play(phrase, channel)
+    sound = play(phrase, channel, looped: looped)
     loudest = max(loudest, peak(mix(sound, echo_of(sound, channel))))
   }
 
@@ -115,10 +126,9 @@ test "the loudest change of chord that a search has found doesn't clip" {
   expect peak_at_the_speakers(phrase) < 1.0
 }
 
-test "no drawn phrase clips" {
-  set_time_limit(2m)
-  var rng = random.new(each(0..20))
-  phrase = List.filled_by(
+fn draw_phrase(seed: Int) -> Phrase {
+  var rng = random.new(seed)
+  List.filled_by(
     12,
     _ => (
       Gate.all.filter(_ => rng.below(2) == 0).map(gate => gate.name).join(""),
@@ -126,7 +136,57 @@ test "no drawn phrase clips" {
       1 + rng.below(150),
     ),
   )
-  expect peak_at_the_speakers(phrase) < 1.0
+}
+
+test "no drawn phrase clips" {
+  set_time_limit(2m)
+  expect peak_at_the_speakers(draw_phrase(each(0..20))) < 1.0
+}
+
+test "no drawn phrase clips over a drawn loop" {
+  set_time_limit(2m)
+  seed = each(0..20)
+  expect peak_at_the_speakers(draw_phrase(seed), looped: draw_phrase(100 + seed)) < 1.0
+}
+
+test "A S D F doesn't clip as it slides from 1 to 512 over a loop of the loudest chord" {
+  set_time_limit(2m)
+  slide: Phrase = List.filled_by(109, semitone => ("asdf", dial.pace(F64(semitone)), 30))
+  expect peak_at_the_speakers(slide, looped: [("ghjk", 3662, 2 * ticks_per_second)]) < 1.0
+}
+
+test "the loudest two steady chords that a sweep has found don't clip" {
+  set_time_limit(2m)
+  expect peak_at_the_speakers([("dfgh", 5276, 3750)], looped: [("jk", 6377, 750)]) < 1.0
+}
+
+// A search found these, in which a chord starts a fifth of a millisecond after the other player's
+// last feet have fallen. If only the open gates are counted, each reaches 1.2.
+test "a chord doesn't clip when it comes right on the heels of the other player's" {
+  duets: List<(Phrase, Phrase)> = [
+    (
+      [
+        ("", 100, 14), ("gj", 13_377, 131), ("sh", 4861, 64), ("adghj", 3274, 24),
+        ("asfhj", 1769, 2), ("j", 1607, 19), ("", 100, 10), ("hjk", 100, 3),
+      ],
+      [
+        ("adfgh", 5788, 143), ("fjk", 5384, 68), ("j", 1625, 33), ("hk", 3468, 13), ("sk", 5647, 4),
+        ("dfg", 7742, 3), ("", 100, 3),
+      ],
+    ),
+    (
+      [
+        ("", 100, 23), ("j", 3613, 151), ("asjk", 2183, 26), ("gk", 3101, 24), ("gh", 3924, 56),
+        ("dfhk", 124, 1), ("sdfg", 187, 1), ("", 348, 4),
+      ],
+      [
+        ("hjk", 9177, 170), ("asfk", 113, 3), ("dfg", 16_998, 15), ("dfhj", 8559, 16),
+        ("", 22_627, 78), ("hjk", 100, 3), ("adhjk", 5273, 1),
+      ],
+    ),
+  ]
+  (phrase, looped) = duets[each(0, 1)]
+  expect peak_at_the_speakers(phrase, looped: looped) < 1.0
 }
 
 // Tries each chord that adds some of `notes` to one that has `size` notes already. A chord is its
