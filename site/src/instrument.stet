@@ -4,7 +4,7 @@ import ./balance { Balance }
 import ./bridge { Phase, has_walked, longest_step, spacing, stroll }
 import ./looper { Command, Looper, plays_in_time }
 import ./phrase { Phrase }
-import ./pilgrimage { Pilgrimage, everyone, is_settled }
+import ./pilgrimage { Pilgrimage, everyone, follows_the_hands, is_directed, is_settled }
 import ./timber { Timber, sample_rate, tick_samples }
 import ./tuning { Gate, Pace, one_a_second, per_second, slowest_pace, ticks_per_second }
 
@@ -150,7 +150,9 @@ fn Instrument.sound_tick(edit self) {
       and @pilgrimage.by_hand.phase(@touch.gates[0]) == spacing
   }
 
+  spec directed = @pilgrimage
   footfalls = @looper.tick(edit @pilgrimage)
+  proof plays_one_tick(old @pilgrimage, directed, @pilgrimage, @touch, (old self).is_solo())
   loudness = @balance.tick(@pilgrimage)
   for footfall in footfalls { @timbers[Int(footfall.gate)].strike(footfall, loudness) }
 

@@ -1,8 +1,8 @@
 // Records a phrase, and plays it round and round as a second player. It goes by the same ticks as
 // the pilgrims, so nothing that the page does can put it out of time.
 import ./phrase { Phrase, is_one_tick_longer, longest }
-import ./pilgrimage { Footfall, Pilgrimage }
-import ./tuning { ticks_per_second }
+import ./pilgrimage { Footfall, Pilgrimage, follows_the_hands }
+import ./tuning { Gate, ticks_per_second }
 
 // Record is `waiting` from its press until a gate is open.
 pub type Mode = stopped | waiting | recording | playing
@@ -33,6 +33,13 @@ pub fn Looper.obey(edit self, command: Command) {
   claim identical(@phrase, if is_kept { old @draft } else { old @phrase })
   claim if is_kept { @mode == :playing and @position == 0 }
   claim if command == :stop { @mode == :stopped }
+  claim if command == :record and not old @mode.is_record_on() { @mode == :waiting }
+  claim if command == :record and old @mode.is_record_on() and not is_kept { @mode == :stopped }
+  claim if command == :play and old @mode == :playing { @mode == :stopped }
+  claim if command == :play and old @mode == :stopped and @phrase.length() > 0 {
+    @mode == :playing and @position == 0
+  }
+
   claim if command == :play and (old @mode.is_record_on() or old @phrase.length() == 0) {
     identical(self, old self)
   }
@@ -54,6 +61,13 @@ pub fn Looper.obey(edit self, command: Command) {
 pub fn Looper.tick(edit self, edit pilgrimage: Pilgrimage) -> List<Footfall> {
   claim plays_in_time(old self, self, pilgrimage, 1)
   claim if pilgrimage.waiting <= 1 { @mode == :stopped and identical(@phrase, old @phrase) }
+
+  // The hands win every bridge that they want, and have them all while the loop is stopped.
+  claim every gate: Gate {
+    if old @mode == :stopped or old pilgrimage.by_hand.gates.has(gate) {
+      follows_the_hands(old pilgrimage, pilgrimage, gate)
+    }
+  }
 
   // From the first open gate, each tick of the hands is recorded, until there are 30 seconds.
   claim if pilgrimage.waiting > 1 and (old self).is_recording(old pilgrimage) {

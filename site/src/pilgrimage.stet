@@ -3,6 +3,8 @@ import ./bridge { Bridge, Phase, Place, Player, has_walked, longest_step, spacin
 import ./pulse { Pulse }
 import ./tuning { Gate, Pace, Rate, one_a_second, slowest_pace, ticks_per_second }
 
+part proofs/pilgrimage
+
 pub const everyone = 1_000_000
 
 pub type Headcount = Int where 0 <= it <= everyone
@@ -170,7 +172,17 @@ pub fn Pilgrimage.pass(edit self, ticks: Size) {
     }
   }
 
-  for _ in 0..ticks { _ = @tick() }
+  for done in 0..ticks {
+    invariant has_ticked(old @by_hand, @by_hand, done) and has_ticked(old @by_loop, @by_loop, done)
+    invariant @waiting <= old @waiting
+    invariant every gate: Gate { has_passed(old self, self, gate, done) }
+
+    spec before = self
+    _ = @tick()
+    prove every gate: Gate { has_passed(old self, self, gate, done + 1) } by {
+      passes_on(old self, before, self, gate, done)
+    }
+  }
 }
 
 fn Pilgrimage.tick_bridge(edit self, gate: Gate) -> List<Footfall> {
@@ -241,7 +253,7 @@ pub spec fn is_settled(pilgrimage: Pilgrimage) -> Bool {
 
 // Until only the last pilgrim is left, an open gate lets one on for each beat, and its beats come
 // at exactly its keeper's rate. The part of a beat that's left over is carried in the phase. Only a
-// bridge that wasn't ready misses a beat, and then just the first. A shut gate lets nobody on.
+// bridge that wasn't ready may miss a beat, and then just the first. A shut gate lets nobody on.
 spec fn keeps_time(before: Pilgrimage, after: Pilgrimage, gate: Gate, ticks: Int) -> Bool {
   keeps_time_to(before, after, gate, ticks, after.phase(gate))
 }
@@ -263,11 +275,35 @@ spec fn keeps_time_to(
   stepped = to.boarded - from.boarded
   due = before.phase(gate) + ticks * gate.rate(before.pulse_at(gate).pace) - phase
   has_had_room = is_ready(before, gate) or due > 0
-  missed = if due > 0 and not is_ready(before, gate) { 1 } else { 0 }
+  may_miss = due > 0 and not is_ready(before, gate)
+  must_miss = may_miss and ticks == 1
   to.sender == (if stepped == 0 { from.sender } else { before.keeper(gate) })
     and (after.waiting == 0 or not has_had_room or to.is_ready(phase))
     and if before.is_open(gate) {
-      after.waiting <= 1 or (stepped + missed) * spacing == due
+      after.waiting <= 1
+        or (stepped * spacing == due and not must_miss)
+        or ((stepped + 1) * spacing == due and may_miss)
+    } else {
+      stepped == 0
+    }
+}
+
+// For one tick, this bridge goes just as it would if there were no loop.
+pub spec fn follows_the_hands(before: Pilgrimage, after: Pilgrimage, gate: Gate) -> Bool {
+  (from, to) = (before.bridge(gate), after.bridge(gate))
+  (rate, phase) = (gate.rate(before.by_hand.pace), before.by_hand.phase(gate))
+  stepped = to.boarded - from.boarded
+  due = phase + rate - after.by_hand.phase(gate)
+  missed = if due > 0 and not from.is_ready(phase) { 1 } else { 0 }
+  is_ready_now = to.is_ready(after.by_hand.phase(gate))
+  most = stroll + if before.waiting == 0 { gate.rate(slowest_pace) } else { rate }
+  has_walked(from, to, stroll, most)
+    and (to.sender == :hands or (stepped == 0 and from.sender != :hands))
+    and (after.waiting == 0 or from.sender != :hands or not from.is_ready(phase) or is_ready_now)
+    and if before.by_hand.gates.has(gate) {
+      after.waiting <= 1
+        or ((stepped + missed) * spacing == due
+          and (is_ready_now or (due == 0 and not from.is_ready(phase))))
     } else {
       stepped == 0
     }

@@ -72,3 +72,41 @@ proof fn plays_on(
 
   claim has_played(start, after, touch, ticks + 1, is_solo)
 }
+
+// A touch is passed on, which gives `directed`, and then a tick passes.
+proof fn plays_one_tick(
+  before: Pilgrimage,
+  directed: Pilgrimage,
+  after: Pilgrimage,
+  touch: Touch,
+  is_solo: Bool,
+) {
+  spec pace = directed.by_hand.pace
+
+  require paces(before, touch).0 <= pace <= paces(before, touch).1
+  require is_directed(before.by_hand, directed.by_hand, touch.gates, pace, before.is_clear())
+  require after.waiting <= directed.waiting, directed.waiting == before.waiting
+  require after.by_hand.gates == touch.gates, after.by_hand.pace == pace
+  require after.is_for_the_last == touch.is_for_the_last
+  require after.waiting == 0 or not calls_the_last(before, touch)
+  require every gate: Gate { identical(directed.bridge(gate), before.bridge(gate)) }
+  require every gate: Gate {
+    has_walked(before.bridge(gate), after.bridge(gate), stroll, longest_step)
+  }
+
+  require every gate: Gate {
+    if is_solo or touch.gates.has(gate) { follows_the_hands(directed, after, gate) }
+  }
+
+  claim has_played(before, after, touch, 1, is_solo)
+
+  prove every gate: Gate {
+    if before.is_clear() and before.bridge(gate).sender == :hands { before.bridge(gate).has_room() }
+  }
+
+  prove if is_solo and is_settled(before) { is_settled(directed) }
+  prove if is_solo and is_settled(before) { is_settled(after) }
+  prove every gate: Gate {
+    if is_solo or touch.gates.has(gate) { has_admitted(before, after, touch, 1, gate) }
+  }
+}
