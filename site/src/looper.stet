@@ -94,6 +94,21 @@ pub fn Looper.tick(edit self, edit pilgrimage: Pilgrimage) -> List<Footfall> {
   footfalls
 }
 
+// Lets time pass with nobody listening. A loop or a recording gets every tick. Without one, a tab
+// may have been hidden for hours, but its bridges were empty after the first few seconds.
+pub fn Looper.pass(edit self, edit pilgrimage: Pilgrimage, ticks: Size) {
+  var left = ticks
+  while left > 0 and @mode != :stopped {
+    _ = @tick(edit pilgrimage)
+    left -= 1
+  }
+
+  if left > 0 {
+    @direct(edit pilgrimage)
+    pilgrimage.pass(min(left, 20 * ticks_per_second))
+  }
+}
+
 fn Looper.direct(edit self, edit pilgrimage: Pilgrimage) {
   // A loop starts from silence. Until it does, the bridges that it used follow the hands' pace.
   if @position == 0 { pilgrimage.direct_loop([], pilgrimage.by_hand.pace) }

@@ -173,6 +173,20 @@ test "when one is left, the loop stops and a recording is dropped" {
   expect session.looper.mode == :stopped and session.looper.phrase.length() == 2 * second
 }
 
+test "in silence, a loop keeps its place and its count however long the page was busy" {
+  var session = Session {}
+  session.record(walk)
+  session.looper.pass(edit session.pilgrimage, 61 * second)
+  expect session.looper.position == second and session.pilgrimage.waiting == everyone - 5 * 32
+}
+
+test "in silence, the last of a loop's crowd get across while the page is busy" {
+  var session = Session { pilgrimage: Pilgrimage(arrived: everyone - 100) }
+  session.record(walk)
+  session.looper.pass(edit session.pilgrimage, 3600 * second)
+  expect session.pilgrimage.waiting == 1 and session.pilgrimage.arrived == 999_999
+}
+
 fn keys_of(gates: [Gate]) -> Text { gates.map(gate => gate.name).join("") }
 
 test "whatever I play over it, the loop's own bridges keep their times, and none is crowded" (

@@ -130,13 +130,7 @@ fn perform_silently() {
     due = (Clock.monotonic() - start).ms() * ticks_per_second / 1000
     if due == ticks { continue }
 
-    while ticks < due and looper.mode != :stopped {
-      _ = looper.tick(edit pilgrimage)
-      ticks += 1
-    }
-
-    // A tab may have been hidden for hours, but its bridges were empty after the first few seconds.
-    for _ in 0..min(due - ticks, 20 * ticks_per_second) { _ = looper.tick(edit pilgrimage) }
+    looper.pass(edit pilgrimage, due - ticks)
     ticks = due
     show(copy pilgrimage)
   }
