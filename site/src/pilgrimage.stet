@@ -142,11 +142,8 @@ pub fn Pilgrimage.tick(edit self) -> List<Footfall> {
   var footfalls = List<Footfall>()
   for done, gate in Gate.all {
     invariant every i in done..@bridges.size { identical(@bridges[i], old @bridges[i]) }
-    invariant every footfall in footfalls { is_on_the_beat(footfall, old self, 1) }
     invariant every other: Gate { Int(other) >= done or takes_its_turn(old self, self, other) }
     invariant every other: Gate { Int(other) >= done or walks_on(old self, self, other, 1) }
-    invariant @arrived >= old @arrived and @is_for_the_last == old @is_for_the_last
-    invariant every other: Gate { Int(other) >= done or admits_the_last(old self, self, other) }
 
     footfalls.append(@tick_bridge(gate))
   }

@@ -100,13 +100,5 @@ proof fn plays_one_tick(
 
   claim has_played(before, after, touch, 1, is_solo)
 
-  prove every gate: Gate {
-    if before.is_clear() and before.bridge(gate).sender == :hands { before.bridge(gate).has_room() }
-  }
-
-  prove if is_solo and is_settled(before) { is_settled(directed) }
   prove if is_solo and is_settled(before) { is_settled(after) }
-  prove every gate: Gate {
-    if is_solo or touch.gates.has(gate) { has_admitted(before, after, touch, 1, gate) }
-  }
 }

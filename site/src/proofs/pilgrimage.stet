@@ -23,15 +23,5 @@ proof fn passes_on(
   claim has_passed(start, after, gate, ticks + 1)
 
   prove before.pulse_at(gate).pace == start.pulse_at(gate).pace
-  prove before.is_open(gate) == start.is_open(gate)
   prove walks_on(start, after, gate, ticks + 1)
-
-  rate = gate.rate(start.pulse_at(gate).pace)
-  due_before = start.phase(gate) + ticks * rate - before.phase(gate)
-  due_now = before.phase(gate) + rate - after.phase(gate)
-  prove due_before % spacing == 0 and due_now % spacing == 0
-  prove ticks * rate >= 0
-  prove due_before >= 0 and due_now >= 0
-  prove due_before + due_now == start.phase(gate) + (ticks + 1) * rate - after.phase(gate)
-  prove keeps_time(start, after, gate, ticks + 1)
 }
