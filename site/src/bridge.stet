@@ -138,4 +138,8 @@ fn walk(edit walkers: List<Place>, distance: Size) -> Size {
   landed
 }
 
-pub fn Bridge.has_room(self) -> Bool { @walkers.last() is not some(place) or place >= spacing }
+pub fn Bridge.has_room(self) -> Bool {
+  claim result == every place in @walkers { place >= spacing }
+
+  @walkers.last() is not some(place) or place >= spacing
+}

@@ -65,6 +65,9 @@ pub fn Pilgrimage.keeper(self, gate: Gate) -> Player {
 }
 
 pub fn Pilgrimage.pulse_at(self, gate: Gate) -> read Pulse {
+  claim if @by_hand.gates.has(gate) { identical(result, @by_hand) }
+  claim if @by_loop.gates.has(gate) and not @by_hand.gates.has(gate) { identical(result, @by_loop) }
+
   if @keeper(gate) == :hands { @by_hand } else { @by_loop }
 }
 
@@ -94,6 +97,10 @@ pub fn Pilgrimage.direct_loop(edit self, gates: [Gate], pace: Pace) {
 
 // Nobody whom the hands sent has stepped on so lately that they're still in the way.
 pub fn Pilgrimage.is_clear(self) -> Bool {
+  claim result == every bridge in @bridges {
+    bridge.sender == :looper or every place in bridge.walkers { place >= spacing }
+  }
+
   @bridges.all(bridge => bridge.sender != :hands or bridge.has_room())
 }
 
@@ -114,7 +121,10 @@ pub fn Footfall.moment(self) -> F64 {
 pub fn Pilgrimage.tick(edit self) -> List<Footfall> {
   // Everyone who leaves the near bank makes one footfall, and nothing else makes one.
   claim result.size == old @waiting - @waiting
-  claim every footfall in result { @is_open(footfall.gate) }
+  claim every footfall in result {
+    @by_hand.gates.has(footfall.gate) or @by_loop.gates.has(footfall.gate)
+  }
+
   claim every gate: Gate {
     stepped = @bridge(gate).boarded - (old self).bridge(gate).boarded
     result.count(footfall => footfall.gate == gate) == stepped
@@ -276,7 +286,7 @@ spec fn keeps_time_to(
   must_miss = may_miss and ticks == 1
   to.sender == (if stepped == 0 { from.sender } else { before.keeper(gate) })
     and (after.waiting == 0 or not has_had_room or to.is_ready(phase))
-    and if before.is_open(gate) {
+    and if before.by_hand.gates.has(gate) or before.by_loop.gates.has(gate) {
       after.waiting <= 1
         or (stepped * spacing == due and not must_miss)
         or ((stepped + 1) * spacing == due and may_miss)
