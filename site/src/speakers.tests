@@ -189,6 +189,18 @@ test "a chord doesn't clip when it comes right on the heels of the other player'
   expect peak_at_the_speakers(phrase, looped: looped) < 1.0
 }
 
+test "the loudest duet that a search has found peaks at 0.92" {
+  phrase: Phrase = [
+    ("", 100, 2), ("sdfghk", 211, 13), ("sdf", 1463, 143), ("ghj", 100, 10), ("sfhjk", 46_744, 6),
+    ("sfjk", 30_511, 84), ("", 9939, 25), ("dfghjk", 131, 8),
+  ]
+  looped: Phrase = [
+    ("sfhk", 6328, 213), ("fk", 6649, 31), ("sfjk", 6802, 16), ("dfgh", 5060, 10),
+    ("dfgh", 6786, 18), ("gk", 1774, 1), ("sdk", 100, 2),
+  ]
+  expect peak_at_the_speakers(phrase, looped: looped).to_fixed(2) == "0.92"
+}
+
 // Tries each chord that adds some of `notes` to one that has `size` notes already. A chord is its
 // notes played more softly, as instrument.tests checks.
 fn loudest_chord(notes: [(List<F64>, List<F64>)], sound: [F64], echo: [F64], size: Int) -> F64 {
