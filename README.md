@@ -29,24 +29,27 @@ A pace that's set on the gauge, or by the arrow or Page keys, is *held*. A point
 - **Record** stops any loop, and starts recording as soon as you have a gate open. A second press finishes, and so does reaching 30 seconds. The phrase is your open gates and your pace at each moment. It replaces the old one, and loops at once.
 - A recording that's under half a second, or never started, is dropped, and leaves the old phrase stopped. **Play loop** does nothing without a phrase, or while Record is on.
 - The loop is a second player, with its own pace and its own beat, and it spends real pilgrims. A gate that breaks its own player's silence sounds at once, and one that joins waits for that player's beat. A gate that's open at both ends of the phrase runs evenly across the join.
-- You win a bridge that you both want. It goes back to the loop on the loop's next beat after you let go. As it changes hands, it may miss a beat within a thirtieth of a second of its last footfall.
+- You win a bridge that you both want. It goes back to the loop on the loop's next beat after you let go. As it changes hands, it may miss one beat that comes too soon after its last footfall.
 - Escape, hiding the tab, Listen and pressing Begin again each stop the loop, drop an unfinished recording and keep the phrase. Record or Play loop ends Listen.
 - When one pilgrim is left, the loop stops and a recording is dropped. Both buttons are then disabled, as they are before Begin.
 - The loop's keys are lit in blue, and read its rate. The gauge stays yours, and the caption describes your gates, or else the loop's.
 
 ## The rules that it keeps
 
-The pilgrims are counted on the audio thread, by the same code that makes the sound. The page shows a copy of that count.
+The pilgrims are counted, recorded and looped on the audio thread, by the same code that makes the sound. The page shows a copy of that count.
 
-**Proved,** by the claims in `tuning`, `bridge`, `pilgrimage`, `timber`, `instrument` and `daylight`. They reach as far as `Instrument.play` and `Instrument.fill`, which are what the audio thread calls. Only a footfall's exact time is claimed of the `Pilgrimage` that the instrument plays.
+**Proved,** by the claims in `tuning`, `pulse`, `bridge`, `pilgrimage`, `phrase`, `looper`, `timber`, `instrument` and `daylight`. They reach as far as `Instrument.play` and `Instrument.fill`, which are what the audio thread calls. A footfall's exact time and the rates of the loop's gates are claimed only of the `Pilgrimage` that the instrument plays, and recording and the two buttons only of its `Looper`.
 
 - Those waiting, crossing and arrived always total a million.
-- Everyone who leaves the near bank makes one footfall, at an open gate, and nothing else makes one.
+- Everyone who leaves the near bank makes one footfall, at a gate that you or the loop has open, and nothing else makes one.
 - Each footfall strikes its own bridge's planks once, and nothing else strikes them. The instrument is exactly silent until somebody steps on.
-- Until only the last pilgrim is left, an open gate lets people on evenly and at exactly its rate. At a steady pace, its footfalls' times are exactly a beat apart, and the number in any second is less than one away from the rate, whatever the other gates do. While the pace slides, the rate is between the old one and the new.
-- The gates' rates are exactly 9:8, 5:4, 4:3, 3:2, 5:3, 15:8 and 2:1 to the first one's, at every pace. While anyone is waiting, their beats stay in step.
+- Until only the last pilgrim is left, an open gate lets people on evenly and at exactly its rate, which is yours if you hold it, and otherwise the loop's. At a steady pace, its footfalls' times are exactly a beat apart, and the number in any second is less than one away from the rate, whatever the other gates do. While the pace slides, the rate is between the old one and the new.
+- The exception is a first beat that finds no room, which is missed. A bridge has room for any beat once 12 ticks, or 32 milliseconds, have passed without a footfall. If Record has never been used, no beat is missed.
+- The gates' rates are exactly 9:8, 5:4, 4:3, 3:2, 5:3, 15:8 and 2:1 to the first one's, at every pace. Each player's beats stay in step.
+- A recording holds your gates and pace at each tick from the first open gate, and the count of those who stepped on. The phrase is replaced only by a finished one, of half a second to 30 seconds.
+- Every round is exactly as long as the phrase, and asks for the same gates and paces at the same ticks, whatever you play and however the sound is divided into blocks. That its beat runs evenly across the join is only tested.
 - Nobody is jostled or falls. On every bridge, people keep their distance, never stop or overtake, and leave only by the far end, within 16 seconds.
-- The last pilgrim can't step on until all of the others have arrived, and the page says that the open gates were opened for him. A press that then breaks the silence lets him on at once, and he strolls, in full daylight. That never dims as more arrive.
+- The last pilgrim can't step on until all of the others have arrived, you have a gate open, and the page says that it was opened for him. So the loop never sends him, and it stops when he's the only one left. A press that then breaks the silence lets him on at once, and he strolls, in full daylight. That never dims as more arrive.
 - Making the sound never panics.
 
 These are proved of the page, by the claims in `app`, `saves` and `controls`:
@@ -63,8 +66,9 @@ The compiler checks that only `speakers` and `performance` use the browser's sou
 |-|-|
 | At the strike. No claim says how loud it is, or what samples it becomes | Every gate knocks on its beats, has a pitch equal to its count, and is heard in a chord. The knocks die away. See `timber.tests` and `instrument.tests` |
 | At the instrument's samples | In Chromium, each sample that reaches the speakers is the instrument's plus its echo, and nothing else. `test/listen.mjs` counts each gate's pulses there, and compares them with the tally. `test/silence.mjs` tries a browser that has no sound, or pauses it |
-| At the speakers, where no sample may reach 1, echo included | `speakers.tests` works out the echo for every chord at each half octave, for drawn phrases, and for the loudest chord and change of chord that are known. `test/loudness.mjs` hears that chord in Chromium, at 0.72 |
+| At the speakers, where no sample may reach 1, echo included | `speakers.tests` works out the echo for every chord at each half octave, for drawn phrases, alone and over drawn loops, and for the loudest chords and changes of chord that are known. `test/loudness.mjs` hears the loudest chord in Chromium, at 0.72, and then slides another over a loop of it |
 | At the touch that the page sends | Page tests try the controls, with long runs of presses, on the page's own silent clock. They check that the gauge, the pace keys and "Pace held" open no gate. On the audio thread, `test/interruptions.mjs` tries a quick tap, a hidden tab and a reload, and `test/finale.mjs` that the last footfall takes a press of its own, even if the page is busy |
+| At the commands that the page sends the looper | `looper.tests` times the loop's footfalls, alone and under a second player. `loop_deck.tests` tries the buttons, everything that stops the loop, and what the page shows. `test/looping.mjs` times ten rounds at the speakers while the page is busy, and `test/finale.mjs` lets a loop run the crowd out |
 | At the count | Page tests read back the figures, the cards and the picture. `saves.tests` plays, reloads and closes several tabs, and `test/storage.mjs` tries the real audio thread, and a browser that refuses storage. `slow/million.mjs` plays the whole million in real time, and is run by hand |
 
 None of these rules relies on a check at run time. Nothing checks that the timber or the echo sounds good.
@@ -80,18 +84,23 @@ None of these rules relies on a check at run time. Nothing checks that the timbe
 ## Limits
 
 - A reload forgets the phrase.
+- A bridge needs up to a thirtieth of a second to clear, and as much as 35 milliseconds at under 1.4 a second. If you take it from the loop in that time, or the loop reopens it, the first beat is missed. So a short tap at a slow pace, on a bridge where the loop is playing a note, often lets nobody through.
 - A reload, or a closed tab, may send back those who stepped on after the last frame.
 - A gate that joins others waits for its beat, so a short tap at a slow pace may let nobody through.
 - Everyone walks faster as the pace rises, even on a bridge whose gate is shut, and drawn figures may overlap in a thick stream. The last pilgrim always strolls.
 - An early press that's held or propped sends the last pilgrim once the rest have landed.
-- The keyboard sets whole semitones, and its keys go by position. On a keyboard that isn't QWERTY, the gates are the first eight keys of the middle row, whatever their letters.
+- The keyboard sets whole semitones, and its keys go by position. On a keyboard that isn't QWERTY, the gates are the first eight keys of the middle row, whatever their letters, and R and P go by position too.
 - A browser has no lock on its storage. If two tabs save within a few milliseconds, the device may keep the lower count until the next step. A browser that's killed may lose its last minute of saves.
 - A tab that the browser duplicates or restores is taken for a reloaded one, and keeps its own count.
-- Nothing limits the sound, so don't raise its level. A search for the worst change of chord, timed to a few milliseconds, reached 0.998.
+- Nothing limits the sound, so don't raise its level. Searches for the worst change of chord, timed to a few milliseconds, reached 0.83 with one player and 0.92 with two. That isn't a proof that none reaches 1.
 
 ## What was decided here
 
-- A gate that breaks a silence sounds at once, unless someone stepped on in the last thirtieth of a second or so.
+- A gate that breaks your silence sounds at once, unless you sent someone on in the last thirtieth of a second or so. The loop starts its beat afresh after every rest, however short.
+- Everyone treads more softly the more gates are open, whoever has them. While the loop is sounding, a change of gates also softens them for about a hundredth of a second, or two chords that met could clip. That goes by the gates and not by the sound.
+- A shut bridge keeps the pace of the player who last used it, until the loop stops.
+- **Record** and **Play loop** act as they go down, so that a finger can press one while others hold keys. **Play loop** is disabled whenever it would do nothing.
+- While the loop rests and you have no gate open, there's no caption.
 - The gates shut when one pilgrim is left, so that the last footfall takes a press of its own. They also shut when the tab is hidden.
 - The gauge works before Begin, as the pace keys do. Only a mouse's main button holds or frees the pace.
 - **Pace held** is under the keys and not on the picture, where a second click would open a gate.
@@ -107,13 +116,13 @@ All of it is in site/src.
 
 | Part | Files |
 |-|-|
-| The rules | `tuning`, `bridge`, `pilgrimage`, `daylight`, `dial` |
-| The sound | `timber`, `instrument`, `speakers`, `score` |
+| The rules | `tuning`, `pulse`, `bridge`, `pilgrimage`, `phrase`, `looper`, `daylight`, `dial` |
+| The sound | `timber`, `balance`, `instrument`, `speakers`, `score` |
 | The words | `harmony`, `story` |
 | The state | `hands`, `controls`, `performance`, `saves`, `recital` |
-| The views | `app`, `picture` and `scenery/`, `keyboard`, `gauge`, `cards`, `subtitle` |
+| The views | `app`, `picture` and `scenery/`, `keyboard`, `loop_deck`, `gauge`, `cards`, `subtitle` |
 
-It uses Stet's look and its dialog. It leaves out widgets/shortcuts, which runs a command when a key goes down, since a gate has to know when its key comes up too.
+It uses Stet's look and its dialog. It leaves out widgets/shortcuts, which runs a command when a key goes down, since a gate has to know when its key comes up too, and R and P are handled beside the gates.
 
     stet prove --thorough
     stet test --thorough --scripts
