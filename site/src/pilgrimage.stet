@@ -152,6 +152,12 @@ pub fn Pilgrimage.tick(edit self) -> List<Footfall> {
   var footfalls = List<Footfall>()
   for done, gate in Gate.all {
     invariant every i in done..@bridges.size { identical(@bridges[i], old @bridges[i]) }
+    // Each bridge's footfalls so far are just those who have stepped onto it.
+    invariant every other: Gate {
+      stepped = @bridge(other).boarded - (old self).bridge(other).boarded
+      footfalls.count(footfall => footfall.gate == other) == stepped
+    }
+
     invariant every other: Gate { Int(other) >= done or takes_its_turn(old self, self, other) }
     invariant every other: Gate { Int(other) >= done or walks_on(old self, self, other, 1) }
 
