@@ -92,7 +92,7 @@ None of these rules relies on a check at run time. Nothing checks that the timbe
 - The keyboard sets whole semitones, and its keys go by position. On a keyboard that isn't QWERTY, the gates are the first eight keys of the middle row, whatever their letters, and R and P go by position too.
 - A browser has no lock on its storage. If two tabs save within a few milliseconds, the device may keep the lower count until the next step. A browser that's killed may lose its last minute of saves.
 - A tab that the browser duplicates or restores is taken for a reloaded one, and keeps its own count.
-- Nothing limits the sound, so don't raise its level. Searches for the worst change of chord, timed to a few milliseconds, reached 0.83 with one player and 0.92 with two. That isn't a proof that none reaches 1.
+- Nothing limits the sound, so don't raise its level. Searches for the worst change of chord, timed to a few milliseconds, reached 0.83 with one player and 0.94 with two. That isn't a proof that none reaches 1.
 
 ## What was decided here
 

@@ -189,16 +189,32 @@ test "a chord doesn't clip when it comes right on the heels of the other player'
   expect peak_at_the_speakers(phrase, looped: looped) < 1.0
 }
 
-test "the loudest duet that a search has found peaks at 0.92" {
-  phrase: Phrase = [
-    ("", 100, 2), ("sdfghk", 211, 13), ("sdf", 1463, 143), ("ghj", 100, 10), ("sfhjk", 46_744, 6),
-    ("sfjk", 30_511, 84), ("", 9939, 25), ("dfghjk", 131, 8),
+test "the loudest duets that a search has found stay under 0.94" {
+  duets: List<(Phrase, Phrase)> = [
+    (
+      [
+        ("", 100, 2), ("sdfghk", 211, 13), ("sdf", 1463, 143), ("ghj", 100, 10),
+        ("sfhjk", 46_744, 6), ("sfjk", 30_511, 84), ("", 9939, 25), ("dfghjk", 131, 8),
+      ],
+      [
+        ("sfhk", 6328, 213), ("fk", 6649, 31), ("sfjk", 6802, 16), ("dfgh", 5060, 10),
+        ("dfgh", 6786, 18), ("gk", 1774, 1), ("sdk", 100, 2),
+      ],
+    ),
+    (
+      [
+        ("asdfk", 1502, 25), ("dfg", 37_988, 97), ("fghj", 927, 65), ("fgk", 27_791, 81),
+        ("dfjk", 14_712, 15), ("", 845, 5), ("sdfg", 100, 7),
+      ],
+      [
+        ("a", 100, 1), ("", 100, 12), ("hk", 6213, 145), ("gk", 6905, 102), ("sjk", 10_087, 7),
+        ("sdfghjk", 5928, 22), ("sk", 241, 1), ("g", 51_169, 4), ("g", 50_991, 1),
+      ],
+    ),
   ]
-  looped: Phrase = [
-    ("sfhk", 6328, 213), ("fk", 6649, 31), ("sfjk", 6802, 16), ("dfgh", 5060, 10),
-    ("dfgh", 6786, 18), ("gk", 1774, 1), ("sdk", 100, 2),
-  ]
-  expect peak_at_the_speakers(phrase, looped: looped).to_fixed(2) == "0.92"
+  (duet, expected) = each((0, "0.917"), (1, "0.935"))
+  (phrase, looped) = duets[duet]
+  expect peak_at_the_speakers(phrase, looped: looped).to_fixed(3) == expected
 }
 
 // Tries each chord that adds some of `notes` to one that has `size` notes already. A chord is its
