@@ -152,6 +152,7 @@ pub fn Pilgrimage.tick(edit self) -> List<Footfall> {
   var footfalls = List<Footfall>()
   for done, gate in Gate.all {
     invariant every i in done..@bridges.size { identical(@bridges[i], old @bridges[i]) }
+
     // Each bridge's footfalls so far are just those who have stepped onto it.
     invariant every other: Gate {
       stepped = @bridge(other).boarded - (old self).bridge(other).boarded
