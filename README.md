@@ -34,6 +34,15 @@ A pace that's set on the gauge, or by the arrow or Page keys, is *held*. A point
 - When one pilgrim is left, the loop stops and a recording is dropped. Both buttons are then disabled, as they are before Begin.
 - The loop's keys are lit in blue, and read its rate. The gauge stays yours, and the caption describes your gates, or else the loop's.
 
+While the loop is playing, its rests included, your tune is on top and the loop is steady under it:
+
+- Neither player's loudness follows what the other opens or shuts. If you take one of the loop's bridges, its others stay as they were.
+- With one gate open, you're as loud as you are with no loop. A chord of yours is softer than with no loop, by 2.5 dB for two gates and 5 dB for all eight.
+- The loop is up to 5.7 dB softer than you played it, and is as loud in one round as in the next.
+- Neither of you is louder than you would be alone.
+
+Loudness here is that of a bridge's own sound, before the echo, over a quarter of a second.
+
 ## The rules that it keeps
 
 The pilgrims are counted, recorded and looped on the audio thread, by the same code that makes the sound. The page shows a copy of that count.
@@ -97,7 +106,9 @@ None of these rules relies on a check at run time. Nothing checks that the timbe
 ## What was decided here
 
 - A gate that breaks your silence sounds at once, unless you sent someone on in the last thirtieth of a second or so. The loop starts its beat afresh after every rest, however short.
-- Everyone treads more softly the more gates are open, whoever has them. While the loop is sounding, a change of gates also softens them for about a hundredth of a second, or two chords that met could clip. That goes by the gates and not by the sound.
+- A player's pilgrims tread more softly the more gates that player has open. The loop's count includes any that you've taken from it.
+- While the loop is playing, a change of gates just after a beat softens that player's own tread for about a hundredth of a second, or two chords that met could clip. The loop also treads softly for a moment if it starts on your heels, and so do you just after it stops. That goes by the gates and beats, and not by the sound.
+- No two of your pilgrims tread alike, and at a walk they differ by up to 5 dB, with or without a loop. The loop's all tread alike, or a slow phrase would be louder in one round than in another.
 - A shut bridge keeps the pace of the player who last used it, until the loop stops.
 - **Record** and **Play loop** act as they go down, so that a finger can press one while others hold keys. **Play loop** is disabled whenever it would do nothing.
 - While the loop rests and you have no gate open, there's no caption.
