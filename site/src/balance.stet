@@ -1,12 +1,21 @@
-// How heavily everyone treads. It goes by the gates, and never looks at the sound.
+// How heavily everyone treads. It goes by the gates and their beats, and never looks at the sound.
+import ./bridge { Player }
 import ./pilgrimage { Pilgrimage }
+import ./pulse { Pulse }
 import ./tuning { Gate }
 
-// The share of `stir` that's left after a tick. It fades about as a knock does.
+// The share of a `stir` that's left after a tick. It fades about as a knock does.
 const fading = 0.8
 
+// The loop is 5.7 dB softer than it was played, which leaves room for a note at full strength.
+const loop_share = 0.52
+
 pub type Balance {
-  // These three are as they were at the end of the last tick.
+  is_looping: Bool = false,
+  // While the loop is playing, each player goes by their own tread.
+  by_hand: Tread = Tread {},
+  by_loop: Tread = Tread {},
+  // Otherwise, every open gate counts. These three are as they were at the end of the last tick.
   open: List<Gate> = [],
   just_trodden: Int = 0,
   has_loop_just_trodden: Bool = false,
@@ -16,48 +25,71 @@ pub type Balance {
 
 pub fn Balance.new() -> Balance { Balance {} }
 
-// Gives the loudness of the tick that has just passed. The more gates are open, whoever has them,
-// the more softly everyone treads, so that a chord doesn't clip.
-pub fn Balance.tick(edit self, pilgrimage: Pilgrimage) -> F64 {
+// Takes in the tick that has just passed. The loop's rests count as looping.
+pub fn Balance.tick(edit self, pilgrimage: Pilgrimage, is_looping: Bool) {
+  @is_looping = is_looping
+  @by_hand = @by_hand.after(pilgrimage.by_hand)
+
+  // A loop may start right on top of knocks that were as loud as a solo's.
+  @by_loop = if is_looping {
+    @by_loop.after(pilgrimage.by_loop)
+  } else {
+    Tread { ringing: @by_hand.ringing }
+  }
+
   open = Gate.all.filter(gate => pilgrimage.is_open(gate))
   @stir *= fading
 
-  // One player's chords keep to one beat. With two, a new chord can land right on top of the last
-  // one's knocks, so for a moment those count too.
+  // Once it stops, a solo's chord can land right on top of the loop's last knocks, so for a moment
+  // those count too.
   if @has_loop_just_trodden or not pilgrimage.by_loop.gates.is_empty() {
-    changes = Gate.all.count(gate => open.has(gate) != @open.has(gate))
-    @stir = max(@stir, F64(changes) * F64(@just_trodden))
+    @stir = max(@stir, changes(@open, open) * F64(@just_trodden))
   }
 
   trodden = Gate.all.filter(gate => not pilgrimage.bridge(gate).has_room())
   @just_trodden = trodden.size
   @has_loop_just_trodden = trodden.any(gate => pilgrimage.bridge(gate).sender == :looper)
   @open = open
-  (F64(@open.size) + @stir).pow(-0.5)
 }
 
-test "with no loop, the loudness depends only on how many gates are open" (
-  moves: List<(List<Gate>, u8)>,
-) {
-  var pilgrimage = Pilgrimage(), balance = Balance()
-  for (chosen, ticks) in moves {
-    gates = Gate.all.filter(gate => chosen.has(gate))
-    pilgrimage.direct(gates, 5000)
-    for _ in 0..Int(ticks) % 8 {
-      pilgrimage.pass(1)
-      expect balance.tick(pilgrimage) == F64(gates.size).pow(-0.5)
-    }
+// How heavily this player's pilgrims trod in that tick. One gate, with no loop, is 1.
+pub fn Balance.loudness(self, player: Player) -> F64 {
+  if not @is_looping { return chord_loudness(@open.size, @stir) }
+  match player {
+    :hands => hands_share(@by_hand.gates.size) * @by_hand.loudness()
+    :looper => loop_share * @by_loop.loudness()
   }
 }
 
-test "a gate that opens over the loop softens everyone for only a moment" {
-  var pilgrimage = Pilgrimage(), balance = Balance(), heard = List<Text>()
-  pilgrimage.direct_loop([:a, :d, :g], 12_800)
-  for tick in 0..30 {
-    if tick == 1 { pilgrimage.direct([:k], 200) }
-    pilgrimage.pass(1)
-    heard.push(balance.tick(pilgrimage).to_fixed(2))
-  }
+// The more gates are open, the more softly everyone treads, so that a chord doesn't clip.
+fn chord_loudness(gates: Size, stir: F64) -> F64 { (F64(gates) + stir).pow(-0.5) }
 
-  expect [heard[0], heard[1], heard[20]] == ["0.58", "0.38", "0.50"]
+// A chord's knocks fall together, so over the loop it gives way until it peaks about as one note
+// does.
+fn hands_share(gates: Size) -> F64 { 0.5 + 0.5 / F64(gates) }
+
+// What one player has been playing. It's given only that player's pulse, so the other can't move
+// it.
+type Tread {
+  gates: List<Gate> = [],
+  // About how many of their knocks are still loud.
+  ringing: F64 = 0.0,
+  // A new chord can land right on top of those, so for a moment they count as more open gates.
+  stir: F64 = 0.0,
+}
+
+fn Tread.after(self, pulse: Pulse) -> Tread {
+  gates = Gate.all.filter(gate => pulse.gates.has(gate))
+  beats = gates.count(gate => pulse.phase(gate) <= gate.rate(pulse.pace))
+  Tread {
+    gates,
+    ringing: max(@ringing * fading, F64(beats)),
+    stir: max(@stir * fading, changes(@gates, gates) * @ringing),
+  }
+}
+
+fn Tread.loudness(self) -> F64 { chord_loudness(@gates.size, @stir) }
+
+fn changes(before: [Gate], after: [Gate]) -> F64 {
+  F64(Gate.all.count(gate => before.has(gate) != after.has(gate)))
 }

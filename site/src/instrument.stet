@@ -151,10 +151,14 @@ fn Instrument.sound_tick(edit self) {
   }
 
   spec directed = @pilgrimage
+  is_looping = @looper.mode == :playing
   footfalls = @looper.tick(edit @pilgrimage)
   proof plays_one_tick(old @pilgrimage, directed, @pilgrimage, @touch, (old self).is_solo())
-  loudness = @balance.tick(@pilgrimage)
-  for footfall in footfalls { @timbers[Int(footfall.gate)].strike(footfall, loudness) }
+  @balance.tick(@pilgrimage, is_looping)
+  for footfall in footfalls {
+    player = @pilgrimage.keeper(footfall.gate)
+    @timbers[Int(footfall.gate)].strike(footfall, @balance.loudness(player))
+  }
 
   @stereo.fill(0.0)
   for gate in Gate.all {

@@ -1,6 +1,6 @@
 import math { tau }
 import ./pilgrimage { everyone }
-import ./timber { sample_rate }
+import ./timber { sample_rate, sound_between }
 
 fn playing(gates: [Gate], pace: Pace) -> Instrument {
   var instrument = Instrument(Pilgrimage())
@@ -201,17 +201,122 @@ test "a note over a looped note makes two pitches, each from its own pace" {
   before = instrument.pilgrimage.waiting
   sound = record_second(edit instrument)
   expect before - instrument.pilgrimage.waiting == 110 + 320
-  expect share_at(sound, 110) > 0.02 and share_at(sound, 320) > 0.05
+  expect share_at(sound, 110) > 0.01 and share_at(sound, 320) > 0.05
   harmonics = List.filled_by(20, i => share_at(sound, (i + 1) * 110))
     + List.filled_by(10, i => share_at(sound, (i + 1) * 320))
   expect math.sum(harmonics) > 0.98
 }
 
-test "two players' gates are as loud as one player's chord, give or take each pilgrim's tread" {
-  var duet = looping([:a, :d], 200, 0.4, 1.6), solo = playing([], 200)
-  _ = record_stereo(edit duet, 2 * sample_rate)
-  duet.play(Touch { gates: [:g, :k], pace: 200 })
-  solo.play(Touch { gates: [:a, :d, :g, :k], pace: 200 })
-  ratio = power(record_second(edit duet)[..5000]) / power(record_second(edit solo)[..5000])
-  expect 0.7 < ratio < 1.4
+const quarter_second = 94  // This is in ticks.
+
+// Holds these gates for so many quarter seconds, and gives each bridge's own loudness in each, in
+// dB.
+fn hold(edit instrument: Instrument, gates: [Gate], pace: Pace, quarters: Int) -> List<List<F64>> {
+  instrument.play(Touch { gates, pace })
+  var heard = List.filled(Gate.all.size, List<F64>())
+  for _ in 0..quarters {
+    var powers = List.filled(Gate.all.size, 0.0)
+    for _ in 0..quarter_second {
+      before = copy instrument.timbers
+      _ = record_stereo(edit instrument, tick_samples)
+      for i, timber in instrument.timbers {
+        if timber.is_ringing { powers[i] += power(sound_between(before[i], timber)) }
+      }
+    }
+
+    for i, total in powers { heard[i].push(10.0 * total.log10()) }
+  }
+
+  heard
+}
+
+fn hold_alone(gates: [Gate], pace: Pace, quarters: Int) -> List<List<F64>> {
+  var instrument = Instrument(Pilgrimage())
+  hold(edit instrument, gates, pace, quarters)
+}
+
+// The least and the most that one bridge is softer than it was, over the quarter seconds.
+fn softer_by(gate: Gate, heard: [List<F64>], was: [List<F64>]) -> (F64, F64) {
+  drops = List.filled_by(heard[Int(gate)].size, i => was[Int(gate)][i] - heard[Int(gate)][i])
+  (drops.min() else panic("nothing was heard"), drops.max() else panic("nothing was heard"))
+}
+
+fn is_as_loud(gate: Gate, heard: [List<F64>], was: [List<F64>]) -> Bool {
+  (least, most) = softer_by(gate, heard, was)
+  -0.2 < least and most < 0.2
+}
+
+fn looping_the_walk() -> Instrument { looping([:a, :g], 200, 0.9, 1.1) }
+fn looping_the_chord() -> Instrument { looping([:a, :d, :g], 12_800, 2.0, 0.0) }
+
+test "my D is as loud over three rounds of the walk as it is with no loop" {
+  var instrument = looping_the_walk()
+  expect hold(edit instrument, [:d], 25_600, 24)[2] == hold_alone([:d], 25_600, 24)[2]
+}
+
+// Lets go of what was recorded, and leaves the loop to itself for a moment.
+fn let_go(edit instrument: Instrument) { _ = hold(edit instrument, [], 25_600, 1) }
+
+test "one note of mine is as loud over the chord as it is with no loop" {
+  gate = each(Gate.h, Gate.s, Gate.f, Gate.j, Gate.k)
+  var instrument = looping_the_chord()
+  let_go(edit instrument)
+  expect is_as_loud(gate, hold(edit instrument, [gate], 25_600, 9), hold_alone([gate], 25_600, 9))
+}
+
+test "a looped bass note stays as it was while my chords come and go" {
+  var instrument = looping([:a], 12_800, 2.0, 0.0)
+  let_go(edit instrument)
+  var left_alone = copy instrument
+  as_played = hold_alone([:a], 12_800, 4)
+  for second in 0..6 {
+    heard = hold(edit instrument, if second % 2 == 0 { [:d, :f, :h] } else { [] }, 25_600, 4)
+    expect heard[0] == hold(edit left_alone, [], 25_600, 4)[0]
+    (least, most) = softer_by(:a, heard, as_played)
+    expect 5.0 < least and most < 6.0
+  }
+}
+
+test "a chord of mine is equally loud during the walk and its rest, and a little softer than alone" {
+  (gates, drop) = each(([Gate.s, :f][..], 2.5), ([Gate.s, :f, :h][..], 3.5), (Gate.all[..], 5.0))
+  var instrument = looping_the_walk()
+  heard = hold(edit instrument, gates, 25_600, 16)
+  (least, most) = softer_by(:s, heard, hold_alone(gates, 25_600, 16))
+  expect drop - 0.05 < least and most < drop + 0.05
+}
+
+test "a bridge that I take from the chord is as loud as alone, and the others stay as they were" {
+  var instrument = looping_the_chord()
+  let_go(edit instrument)
+  before = hold(edit instrument, [], 25_600, 8)
+  heard = hold(edit instrument, [:a], 25_600, 8)
+  expect is_as_loud(:a, heard, hold_alone([:a], 25_600, 8))
+  expect is_as_loud(:d, heard, before) and is_as_loud(:g, heard, before)
+
+  waiting = instrument.pilgrimage.waiting
+  for _ in 0..10 { _ = record_stereo(edit instrument, sample_rate) }
+  expect waiting - instrument.pilgrimage.waiting == 6080
+}
+
+test "once the loop is stopped, a chord is as loud as it ever was" {
+  var instrument = looping_the_chord()
+  let_go(edit instrument)
+  instrument.command(:stop)
+  let_go(edit instrument)
+  var never_looped = Instrument(instrument.pilgrimage)
+  heard = hold(edit instrument, [:a, :d, :g], 12_800, 4)
+  (least, most) =
+    softer_by(each(Gate.a, Gate.d, Gate.g), heard, hold(edit never_looped, [:a, :d, :g], 12_800, 4))
+  expect -1e-6 < least and most < 1e-6
+}
+
+test "the loop's last footfall, which stops it, is as soft as its others" {
+  var instrument = Instrument(
+    Pilgrimage(arrived: everyone - 2),
+    phrase: looping([:a], 200, 0.2, 0.8).looper.phrase,
+  )
+  instrument.command(:play)
+  (least, most) = softer_by(:a, hold(edit instrument, [], 200, 1), hold_alone([:a], 200, 1))
+  expect instrument.looper.mode == :stopped
+  expect 1.0 < least and most < 6.0
 }

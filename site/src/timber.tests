@@ -4,6 +4,13 @@ import ./tuning { one_a_second }
 const rate = 256 * one_a_second
 const half_sample = rate / (2 * tick_samples)
 
+// What one bridge added to the sound in the tick that took its timber from `before` to `after`.
+pub fn sound_between(before: Timber, after: Timber) -> List<F64> {
+  var timber = Timber { ..after, sag: before.sag }, stereo = List.filled(2 * tick_samples, 0.0)
+  timber.mix_into(edit stereo)
+  stereo
+}
+
 // Four ticks of one knock, in the left ear.
 fn knock_after(half_samples: Int) -> List<F64> {
   var timber = Timber(:a), sound = List<F64>()
