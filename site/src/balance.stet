@@ -7,7 +7,8 @@ import ./tuning { Gate }
 // The share of a `stir` that's left after a tick. It fades about as a knock does.
 const fading = 0.8
 
-// The loop is 5.7 dB softer than it was played, which leaves room for a note at full strength.
+// This is 5.7 dB down, which leaves room for a note at full strength. It's also under the lightest
+// pilgrim's tread, so the loop is never louder than it was played, whoever played it.
 const loop_share = 0.52
 
 pub type Balance {

@@ -156,8 +156,8 @@ fn Instrument.sound_tick(edit self) {
   proof plays_one_tick(old @pilgrimage, directed, @pilgrimage, @touch, (old self).is_solo())
   @balance.tick(@pilgrimage, is_looping)
   for footfall in footfalls {
-    player = @pilgrimage.keeper(footfall.gate)
-    @timbers[Int(footfall.gate)].strike(footfall, @balance.loudness(player))
+    sender = @pilgrimage.keeper(footfall.gate)
+    @timbers[Int(footfall.gate)].strike(footfall, sender, @balance.loudness(sender))
   }
 
   @stereo.fill(0.0)

@@ -235,9 +235,15 @@ fn hold_alone(gates: [Gate], pace: Pace, quarters: Int) -> List<List<F64>> {
   hold(edit instrument, gates, pace, quarters)
 }
 
-// The least and the most that one bridge is softer than it was, over the quarter seconds.
+// The least and the most that one bridge is softer than it was, leaving out the quarter seconds in
+// which it's silent both times.
 fn softer_by(gate: Gate, heard: [List<F64>], was: [List<F64>]) -> (F64, F64) {
-  drops = List.filled_by(heard[Int(gate)].size, i => was[Int(gate)][i] - heard[Int(gate)][i])
+  var drops = List<F64>()
+  for i, now in heard[Int(gate)] {
+    then = was[Int(gate)][i]
+    if max(now, then) > -60.0 { drops.push(then - now) }
+  }
+
   (drops.min() else panic("nothing was heard"), drops.max() else panic("nothing was heard"))
 }
 
@@ -274,6 +280,27 @@ test "a looped bass note stays as it was while my chords come and go" {
     expect heard[0] == hold(edit left_alone, [], 25_600, 4)[0]
     (least, most) = softer_by(:a, heard, as_played)
     expect 5.0 < least and most < 6.0
+  }
+}
+
+test "each knock of a slow phrase is the same in every round, and up to 6 dB softer than I played it" {
+  // A round is eight quarter seconds, so these knocks fall at the same places in each.
+  var instrument = Instrument(Pilgrimage())
+  instrument.command(:record)
+  (gates, pace) = ([Gate.a, :g], each(100, 200, 800))
+  as_played = hold(edit instrument, gates, pace, 4)
+  _ = hold(edit instrument, [], pace, 4)
+  instrument.command(:record)
+
+  var first_round = List<List<F64>>()
+  for round in 0..10 {
+    heard = hold(edit instrument, [], pace, 4)
+    _ = hold(edit instrument, [], pace, 4)
+    if round == 0 { first_round = heard }
+    for gate in gates {
+      (least, most) = softer_by(gate, heard, as_played)
+      expect 0.0 < least and most < 6.0 and is_as_loud(gate, heard, first_round)
+    }
   }
 }
 

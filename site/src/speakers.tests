@@ -212,7 +212,7 @@ test "the loudest duets that a search has found stay under 0.94" {
       ],
     ),
   ]
-  (duet, expected) = each((0, "0.561"), (1, "0.551"))
+  (duet, expected) = each((0, "0.566"), (1, "0.555"))
   (phrase, looped) = duets[duet]
   expect peak_at_the_speakers(phrase, looped: looped).to_fixed(3) == expected
 }

@@ -1,6 +1,7 @@
 // The voice of one bridge's planks. There's no oscillator here: the wood only rings when a foot
 // strikes it, so whatever note is heard is the rate of the feet.
 import math { pi, tau }
+import ./bridge { Player }
 import ./pilgrimage { Footfall }
 import ./scatter { scatter }
 import ./tuning { Gate, per_second, ticks_per_second }
@@ -56,21 +57,23 @@ pub fn Timber.new(gate: Gate) -> Timber {
 
 // A foot seldom lands just on a sample, so its weight is shared between two. Rounding to the nearer
 // one would make high notes rough.
-pub fn Timber.strike(edit self, footfall: Footfall, loudness: F64) {
+pub fn Timber.strike(edit self, footfall: Footfall, sender: Player, loudness: F64) {
   proved require footfall.gate == @gate
   claim @is_ringing
 
   time = footfall.moment() * F64(tick_samples)
   sample = time.floor().to_int() else panic("a footfall is within its tick")
   lateness = time - time.floor()
-  force = level * loudness * weight(footfall)
+  force = level * loudness * weight(footfall, sender)
   @forces[sample] += force * (1.0 - lateness)
   @forces[sample + 1] += force * lateness
   @is_ringing = true
 }
 
-// No two pilgrims tread alike, but a faster crowd treads more evenly.
-fn weight(footfall: Footfall) -> F64 {
+// No two of the hands' pilgrims tread alike, but a faster crowd treads more evenly. The loop's all
+// do, or a slow phrase would be louder in one round than in another.
+fn weight(footfall: Footfall, sender: Player) -> F64 {
+  if sender == :looper { return 1.0 }
   unevenness = 0.45 / (1.0 + per_second(footfall.rate) / 30.0)
   1.0 - unevenness * scatter(footfall.number, Int(footfall.gate))
 }

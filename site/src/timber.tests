@@ -15,7 +15,7 @@ pub fn sound_between(before: Timber, after: Timber) -> List<F64> {
 fn knock_after(half_samples: Int) -> List<F64> {
   var timber = Timber(:a), sound = List<F64>()
   walked = rate - half_samples * half_sample
-  timber.strike(Footfall { gate: :a, number: 0, rate, walked }, 1.0)
+  timber.strike(Footfall { gate: :a, number: 0, rate, walked }, :hands, 1.0)
   for _ in 0..4 {
     var stereo = List.filled(2 * tick_samples, 0.0)
     timber.ring(256.0, edit stereo)
