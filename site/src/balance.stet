@@ -4,6 +4,8 @@ import ./pilgrimage { Pilgrimage }
 import ./pulse { Pulse }
 import ./tuning { Gate }
 
+part proofs/balance
+
 // The share of a `stir` that's left after a tick. It fades about as a knock does.
 const fading = 0.8
 
@@ -28,6 +30,12 @@ pub fn Balance.new() -> Balance { Balance {} }
 
 // Takes in the tick that has just passed. The loop's rests count as looping.
 pub fn Balance.tick(edit self, pilgrimage: Pilgrimage, is_looping: Bool) {
+  claim @is_looping == is_looping
+  claim @by_hand.gates == Gate.all.filter(gate => pilgrimage.by_hand.gates.has(gate))
+  claim if is_looping {
+    @by_loop.gates == Gate.all.filter(gate => pilgrimage.by_loop.gates.has(gate))
+  }
+
   @is_looping = is_looping
   @by_hand = @by_hand.after(pilgrimage.by_hand)
 
@@ -53,17 +61,26 @@ pub fn Balance.tick(edit self, pilgrimage: Pilgrimage, is_looping: Bool) {
   @open = open
 }
 
-// How heavily this player's pilgrims trod in that tick. One gate, with no loop, is 1.
+// How heavily this player's pilgrims trod in that tick. One gate, with no loop, is 1. The more
+// gates are open, the more softly they tread, so that a chord doesn't clip.
 pub fn Balance.loudness(self, player: Player) -> F64 {
-  if not @is_looping { return chord_loudness(@open.size, @stir) }
+  // Alone, a player's gates share a power of 1. Over the loop it's never more, and once a change of
+  // gates has died down, it's less than 6 dB under that. One gate of the hands' has all of it.
+  spec tread = if player == :hands { @by_hand } else { @by_loop }
+  spec power = result * result * F64(tread.gates.size)
+  spec is_sounding = @is_looping and tread.gates.size > 0
+  claim if is_sounding { result > 0.0 and power <= 1.000_001 }
+  claim if is_sounding and tread.stir <= 0.01 { power >= 0.252 }
+  claim if is_sounding and tread.stir <= 0.01 and player == :hands and tread.gates.size == 1 {
+    power >= 0.98
+  }
+
+  if not @is_looping { return (F64(@open.size) + @stir).pow(-0.5) }
   match player {
     :hands => hands_share(@by_hand.gates.size) * @by_hand.loudness()
     :looper => loop_share * @by_loop.loudness()
   }
 }
-
-// The more gates are open, the more softly everyone treads, so that a chord doesn't clip.
-fn chord_loudness(gates: Size, stir: F64) -> F64 { (F64(gates) + stir).pow(-0.5) }
 
 // A chord's knocks fall together, so over the loop it gives way until it peaks about as one note
 // does.
@@ -78,6 +95,7 @@ type Tread {
   // A new chord can land right on top of those, so for a moment they count as more open gates.
   stir: F64 = 0.0,
 }
+  claim @gates.size <= 8 and 0.0 <= @ringing <= 8.0 and 0.0 <= @stir <= 64.0
 
 fn Tread.after(self, pulse: Pulse) -> Tread {
   gates = Gate.all.filter(gate => pulse.gates.has(gate))
@@ -89,7 +107,7 @@ fn Tread.after(self, pulse: Pulse) -> Tread {
   }
 }
 
-fn Tread.loudness(self) -> F64 { chord_loudness(@gates.size, @stir) }
+fn Tread.loudness(self) -> F64 { 1.0 / (F64(@gates.size) + @stir).sqrt() }
 
 fn changes(before: [Gate], after: [Gate]) -> F64 {
   F64(Gate.all.count(gate => before.has(gate) != after.has(gate)))

@@ -127,6 +127,15 @@ fn Instrument.sound_tick(edit self) {
     last Pilgrimage.tick returned footfalls and footfalls.get(Timber.strike.calls.size) == footfall
   }
 
+  // Each is as heavy as the balance has it for the player who has that bridge.
+  claim Balance.tick.calls.size == 1
+  claim before Balance.tick(_, _, is_looping) { is_looping == (old @looper.mode == :playing) }
+  claim before Timber.strike(_, footfall, sender, loudness) {
+    sender == (if old @touch.gates.has(footfall.gate) { :hands } else { :looper })
+      and Balance.tick called
+      and last Balance.loudness(_, sender) returned loudness
+  }
+
   claim before Timber.strike { Timber.ring never called }
   claim before Timber.ring(timber) {
     last Pilgrimage.tick returned footfalls
