@@ -37,8 +37,8 @@ A pace that's set on the gauge, or by the arrow or Page keys, is *held*. A point
 While the loop is playing, its rests included, your tune is on top and the loop is steady under it:
 
 - Neither player's loudness follows what the other opens or shuts. If you take one of the loop's bridges, its others stay as they were.
-- With one gate open, you're as loud as you are with no loop. A chord of yours is softer than with no loop, by 2.5 dB for two gates and 5 dB for all eight.
-- The loop is up to 5.7 dB softer than you played it, and is as loud in one round as in the next.
+- With one gate open, you're within half a dB of how loud you are with no loop. A chord of yours is softer than with no loop, by 2.8 dB for two gates and 5.1 dB for all eight.
+- The loop is up to 5.9 dB softer than you played it, and is as loud in one round as in the next.
 - Neither of you is louder than you would be alone.
 
 Loudness here is that of a bridge's own sound, before the echo, over a quarter of a second.
@@ -101,12 +101,13 @@ None of these rules relies on a check at run time. Nothing checks that the timbe
 - The keyboard sets whole semitones, and its keys go by position. On a keyboard that isn't QWERTY, the gates are the first eight keys of the middle row, whatever their letters, and R and P go by position too.
 - A browser has no lock on its storage. If two tabs save within a few milliseconds, the device may keep the lower count until the next step. A browser that's killed may lose its last minute of saves.
 - A tab that the browser duplicates or restores is taken for a reloaded one, and keeps its own count.
-- Nothing limits the sound, so don't raise its level. Searches for the worst change of chord, timed to a few milliseconds, reached 0.83 with one player and 0.94 with two. That isn't a proof that none reaches 1.
+- Nothing limits the sound, so don't raise its level. Searches for the worst run of chords and paces, timed to a few milliseconds, reached 0.83 with one player and 0.96 with two. That isn't a proof that none reaches 1.
 
 ## What was decided here
 
 - A gate that breaks your silence sounds at once, unless you sent someone on in the last thirtieth of a second or so. The loop starts its beat afresh after every rest, however short.
 - A player's pilgrims tread more softly the more gates that player has open. The loop's count includes any that you've taken from it.
+- One gate of yours gives way by 0.45 dB while the loop is playing, since a search found a duet that just clipped without that.
 - While the loop is playing, a change of gates just after a beat softens that player's own tread for about a hundredth of a second, or two chords that met could clip. The loop also treads softly for a moment if it starts on your heels, and so do you just after it stops. That goes by the gates and beats, and not by the sound.
 - No two of your pilgrims tread alike, and at a walk they differ by up to 5 dB, with or without a loop. The loop's all tread alike, or a slow phrase would be louder in one round than in another.
 - A shut bridge keeps the pace of the player who last used it, until the loop stops.

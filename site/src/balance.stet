@@ -9,9 +9,9 @@ part proofs/balance
 // The share of a `stir` that's left after a tick. It fades about as a knock does.
 const fading = 0.8
 
-// This is 5.7 dB down, which leaves room for a note at full strength. It's also under the lightest
+// This is 5.85 dB down, which leaves room for a note on top of it. It's also under the lightest
 // pilgrim's tread, so the loop is never louder than it was played, whoever played it.
-const loop_share = 0.52
+const loop_share = 0.51
 
 pub type Balance {
   is_looping: Bool = false,
@@ -65,14 +65,14 @@ pub fn Balance.tick(edit self, pilgrimage: Pilgrimage, is_looping: Bool) {
 // gates are open, the more softly they tread, so that a chord doesn't clip.
 pub fn Balance.loudness(self, player: Player) -> F64 {
   // Alone, a player's gates share a power of 1. Over the loop it's never more, and once a change of
-  // gates has died down, it's less than 6 dB under that. One gate of the hands' has all of it.
+  // gates has died down, it's less than 6 dB under that. One gate of the hands is within half a dB.
   spec tread = if player == :hands { @by_hand } else { @by_loop }
   spec power = result * result * F64(tread.gates.size)
   spec is_sounding = @is_looping and tread.gates.size > 0
   claim if is_sounding { result > 0.0 and power <= 1.000_001 }
   claim if is_sounding and tread.stir <= 0.01 { power >= 0.252 }
   claim if is_sounding and tread.stir <= 0.01 and player == :hands and tread.gates.size == 1 {
-    power >= 0.98
+    power >= 0.89
   }
 
   if not @is_looping { return (F64(@open.size) + @stir).pow(-0.5) }
@@ -82,9 +82,9 @@ pub fn Balance.loudness(self, player: Player) -> F64 {
   }
 }
 
-// A chord's knocks fall together, so over the loop it gives way until it peaks about as one note
-// does.
-fn hands_share(gates: Size) -> F64 { 0.5 + 0.5 / F64(gates) }
+// Over the loop, one note gives way by under half a dB, without which a duet can just clip. A
+// chord's knocks fall together, so it gives way until it peaks about as one note does.
+fn hands_share(gates: Size) -> F64 { 0.5 + 0.45 / F64(gates) }
 
 // What one player has been playing. It's given only that player's pulse, so the other can't move
 // it.

@@ -53,9 +53,9 @@ test "over the loop, a change of chord softens that player alone, and for only a
     heard.push("{balance.loudness(:hands).to_fixed(2)} {balance.loudness(:looper).to_fixed(2)}")
   }
 
-  // These are 1/√3 for J on top of K, and 0.52/√13 for four changes on top of three knocks.
-  expect [heard[0], heard[1], heard[29]] == ["1.00 0.30", "0.58 0.30", "1.00 0.30"]
-  expect [heard[30], heard[59]] == ["1.00 0.14", "1.00 0.52"]
+  // These are 0.95/√3 for J on top of K, and 0.51/√13 for four changes on top of three knocks.
+  expect [heard[0], heard[1], heard[29]] == ["0.95 0.29", "0.55 0.29", "0.95 0.29"]
+  expect [heard[30], heard[59]] == ["0.95 0.14", "0.95 0.51"]
 }
 
 test "a change of chord between a walk's beats softens nobody" {
@@ -63,7 +63,7 @@ test "a change of chord between a walk's beats softens nobody" {
   for tick in 0..200 {
     (hands, looped) = if tick < 100 { (Gate.a, Gate.s) } else { (Gate.d, Gate.f) }
     pass_looping(edit pilgrimage, edit balance, ([hands], 200), ([looped], 200))
-    expect balance.loudness(:hands) > 0.999 and balance.loudness(:looper) > 0.519
+    expect balance.loudness(:hands) > 0.949 and balance.loudness(:looper) > 0.509
   }
 }
 
@@ -78,6 +78,6 @@ test "a loop treads softly for a moment as it starts on a solo's heels, and so d
     heard.push(balance.loudness(if is_looping { :looper } else { :hands }).to_fixed(2))
   }
 
-  expect [heard[9], heard[10], heard[49]] == ["1.00", "0.21", "0.30"]
+  expect [heard[9], heard[10], heard[49]] == ["1.00", "0.21", "0.29"]
   expect [heard[50], heard[79]] == ["0.28", "0.99"]
 }

@@ -69,14 +69,18 @@ type Phrase = List<(Text, Pace, Int)>
 
 // What one speaker gets from the instrument, without the echo. A loop starts along with the phrase.
 fn play(phrase: Phrase, channel: Int, looped: Phrase = []) -> List<F64> {
-  var recorder = Instrument(Pilgrimage())
-  recorder.command(:record)
-  _ = play_on(edit recorder, looped, channel)
-  recorder.command(:record)
-  var instrument = Instrument(Pilgrimage(), phrase: recorder.looper.phrase)
+  var instrument = ready_to_loop(looped)
   instrument.command(:play)
   expect (instrument.looper.mode == :playing) == not looped.is_empty()
   play_on(edit instrument, phrase, channel)
+}
+
+fn ready_to_loop(looped: Phrase) -> Instrument {
+  var recorder = Instrument(Pilgrimage())
+  recorder.command(:record)
+  _ = play_on(edit recorder, looped, 0)
+  recorder.command(:record)
+  Instrument(Pilgrimage(), phrase: recorder.looper.phrase)
 }
 
 fn play_on(edit instrument: Instrument, phrase: Phrase, channel: Int) -> List<F64> {
@@ -160,6 +164,25 @@ test "the loudest two steady chords that a sweep has found don't clip" {
   expect peak_at_the_speakers([("dfgh", 5276, 3750)], looped: [("jk", 6377, 750)]) < 1.0
 }
 
+test "the loudest steady note that a sweep has found doesn't clip over the loudest chord beside it" {
+  set_time_limit(2m)
+  expect peak_at_the_speakers([("j", 2942, 3750)], looped: [("ghk", 3662, 750)]).to_fixed(2)
+    == "0.75"
+}
+
+// The chord's knocks all fall together every 246 ticks, so these try places throughout that bar.
+test "nothing clips as a loop starts under the loudest chord, or stops and leaves it at full strength" {
+  set_time_limit(2m)
+  ticks = 300 + 4 * each(0..62)
+  var instrument = ready_to_loop([("asdf", 5276, 750)]), sound = List<F64>()
+  for length in [ticks, ticks, 62] {
+    sound.append(play_on(edit instrument, [("ghjk", 3662, length)], 1))
+    instrument.command(:play)
+  }
+
+  expect peak(mix(sound, echo_of(sound, 1))) < 1.0
+}
+
 // A search found these, in which a chord starts a fifth of a millisecond after the other player's
 // last feet have fallen. If only the open gates are counted, each reaches 1.2.
 test "a chord doesn't clip when it comes right on the heels of the other player's" {
@@ -189,7 +212,7 @@ test "a chord doesn't clip when it comes right on the heels of the other player'
   expect peak_at_the_speakers(phrase, looped: looped) < 1.0
 }
 
-test "the loudest duets that a search has found stay under 0.94" {
+test "the duets that were loudest when every open gate counted alike are now far from clipping" {
   duets: List<(Phrase, Phrase)> = [
     (
       [
@@ -212,9 +235,23 @@ test "the loudest duets that a search has found stay under 0.94" {
       ],
     ),
   ]
-  (duet, expected) = each((0, "0.566"), (1, "0.555"))
+  (duet, expected) = each((0, "0.556"), (1, "0.544"))
   (phrase, looped) = duets[duet]
   expect peak_at_the_speakers(phrase, looped: looped).to_fixed(3) == expected
+}
+
+// The echoes of both players' earlier notes meet on the last knock. With one gate of the hands at
+// full strength and the loop at 0.52, this reached 1.001.
+test "the loudest duet that a search has found stays under 0.97" {
+  phrase: Phrase = [
+    ("", 100, 29), ("d", 8103, 11), ("k", 9216, 75), ("", 11_526, 9), ("k", 8737, 54),
+    ("k", 10_407, 20), ("", 307, 2), ("k", 6796, 17), ("k", 9105, 30), ("k", 783, 13),
+  ]
+  looped: Phrase = [
+    ("sdhjk", 8508, 20), ("dk", 13_193, 72), ("fh", 2868, 13), ("h", 3638, 52), ("dj", 10_175, 6),
+    ("fgj", 3888, 61), ("gj", 2021, 21), ("fghj", 243, 6), ("dfghj", 11_851, 9),
+  ]
+  expect peak_at_the_speakers(phrase, looped: looped).to_fixed(3) == "0.963"
 }
 
 // Tries each chord that adds some of `notes` to one that has `size` notes already. A chord is its
