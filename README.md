@@ -47,7 +47,7 @@ Loudness here is that of a bridge's own sound, before the echo, over a quarter o
 
 The pilgrims are counted, recorded and looped on the audio thread, by the same code that makes the sound. The page shows a copy of that count.
 
-**Proved,** by the claims in `tuning`, `pulse`, `bridge`, `pilgrimage`, `phrase`, `looper`, `timber`, `instrument` and `daylight`. They reach as far as `Instrument.play` and `Instrument.fill`, which are what the audio thread calls. A footfall's exact time and the rates of the loop's gates are claimed only of the `Pilgrimage` that the instrument plays, and recording and the two buttons only of its `Looper`.
+**Proved,** by the claims in `tuning`, `pulse`, `bridge`, `pilgrimage`, `phrase`, `looper`, `timber`, `balance`, `instrument` and `daylight`. They reach as far as `Instrument.play` and `Instrument.fill`, which are what the audio thread calls. A footfall's exact time and the rates of the loop's gates are claimed only of the `Pilgrimage` that the instrument plays, recording and the two buttons only of its `Looper`, and the players' loudness only of its `Balance`.
 
 - Those waiting, crossing and arrived always total a million.
 - Everyone who leaves the near bank makes one footfall, at a gate that you or the loop has open, and nothing else makes one.
@@ -57,6 +57,7 @@ The pilgrims are counted, recorded and looped on the audio thread, by the same c
 - The gates' rates are exactly 9:8, 5:4, 4:3, 3:2, 5:3, 15:8 and 2:1 to the first one's, at every pace. Each player's beats stay in step.
 - A recording holds your gates and pace at each tick from the first open gate, and the count of those who stepped on. The phrase is replaced only by a finished one, of half a second to 30 seconds.
 - Every round is exactly as long as the phrase, and asks for the same gates and paces at the same ticks, whatever you play and however the sound is divided into blocks. That its beat runs evenly across the join is only tested.
+- Once the loop has started, how hard each player's footfalls are struck goes by that player's own gates and beat, and not by the other's. It's never harder than that many gates would be alone. Apart from the softer tread at a change of gates, it's less than 6 dB softer, and about half a dB at most for one gate of yours. That the softer tread is brief, and that every round is as loud, are only tested.
 - Nobody is jostled or falls. On every bridge, people keep their distance, never stop or overtake, and leave only by the far end, within 16 seconds.
 - The last pilgrim can't step on until all of the others have arrived, you have a gate open, and the page says that it was opened for him. So the loop never sends him, and it stops when he's the only one left. A press that then breaks the silence lets him on at once, and he strolls, in full daylight. That never dims as more arrive.
 - Making the sound never panics.
@@ -73,9 +74,9 @@ The compiler checks that only `speakers` and `performance` use the browser's sou
 
 | Where a proof stops | What's tested beyond it |
 |-|-|
-| At the strike. No claim says how loud it is, or what samples it becomes | Every gate knocks on its beats, has a pitch equal to its count, and is heard in a chord. The knocks die away. See `timber.tests` and `instrument.tests` |
+| At the strike. No claim says how hard it is with no loop, what one pilgrim's own tread adds, or what samples it becomes | Every gate knocks on its beats, has a pitch equal to its count, and is heard in a chord. The knocks die away. Each bridge's own sound is measured by the quarter second, alone, over a loop and in one. See `timber.tests`, `balance.tests` and `instrument.tests` |
 | At the instrument's samples | In Chromium, each sample that reaches the speakers is the instrument's plus its echo, and nothing else. `test/listen.mjs` counts each gate's pulses there, and compares them with the tally. `test/silence.mjs` tries a browser that has no sound, or pauses it |
-| At the speakers, where no sample may reach 1, echo included | `speakers.tests` works out the echo for every chord at each half octave, for drawn phrases, alone and over drawn loops, and for the loudest chords and changes of chord that are known. `test/loudness.mjs` hears the loudest chord in Chromium, at 0.72, and then slides another over a loop of it |
+| At the speakers, where no sample may reach 1, echo included | `speakers.tests` works out the echo for every chord at each half octave, for drawn phrases, alone and over drawn loops, for a loop that starts and stops under a chord, and for the loudest chords and changes of chord that are known. `test/loudness.mjs` hears the loudest chord in Chromium, at 0.72, and then slides another over a loop of it |
 | At the touch that the page sends | Page tests try the controls, with long runs of presses, on the page's own silent clock. They check that the gauge, the pace keys and "Pace held" open no gate. On the audio thread, `test/interruptions.mjs` tries a quick tap, a hidden tab and a reload, and `test/finale.mjs` that the last footfall takes a press of its own, even if the page is busy |
 | At the commands that the page sends the looper | `looper.tests` times the loop's footfalls, alone and under a second player. `loop_deck.tests` tries the buttons, everything that stops the loop, and what the page shows. `test/looping.mjs` times ten rounds at the speakers while the page is busy, and `test/finale.mjs` lets a loop run the crowd out |
 | At the count | Page tests read back the figures, the cards and the picture. `saves.tests` plays, reloads and closes several tabs, and `test/storage.mjs` tries the real audio thread, and a browser that refuses storage. `slow/million.mjs` plays the whole million in real time, and is run by hand |
