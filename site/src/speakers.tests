@@ -69,18 +69,14 @@ type Phrase = List<(Text, Pace, Int)>
 
 // What one speaker gets from the instrument, without the echo. A loop starts along with the phrase.
 fn play(phrase: Phrase, channel: Int, looped: Phrase = []) -> List<F64> {
-  var instrument = ready_to_loop(looped)
+  var recorder = Instrument(Pilgrimage())
+  recorder.command(:record)
+  _ = play_on(edit recorder, looped, channel)
+  recorder.command(:record)
+  var instrument = Instrument(Pilgrimage(), phrase: recorder.looper.phrase)
   instrument.command(:play)
   expect (instrument.looper.mode == :playing) == not looped.is_empty()
   play_on(edit instrument, phrase, channel)
-}
-
-fn ready_to_loop(looped: Phrase) -> Instrument {
-  var recorder = Instrument(Pilgrimage())
-  recorder.command(:record)
-  _ = play_on(edit recorder, looped, 0)
-  recorder.command(:record)
-  Instrument(Pilgrimage(), phrase: recorder.looper.phrase)
 }
 
 fn play_on(edit instrument: Instrument, phrase: Phrase, channel: Int) -> List<F64> {
@@ -174,8 +170,13 @@ test "the loudest steady note that a sweep has found doesn't clip over the loude
 test "nothing clips as a loop starts under the loudest chord, or stops and leaves it at full strength" {
   set_time_limit(2m)
   ticks = 300 + 4 * each(0..62)
-  var instrument = ready_to_loop([("asdf", 5276, 750)]), sound = List<F64>()
-  for length in [ticks, ticks, 62] {
+  var instrument = Instrument(Pilgrimage()), sound = List<F64>()
+  instrument.command(:record)
+  _ = play_on(edit instrument, [("asdf", 5276, 300), ("", 5276, 20)], 1)
+  instrument.command(:record)
+  instrument.command(:stop)
+  for i, length in [ticks, ticks, 62] {
+    expect (instrument.looper.mode == :playing) == (i == 1)
     sound.append(play_on(edit instrument, [("ghjk", 3662, length)], 1))
     instrument.command(:play)
   }
