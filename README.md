@@ -34,7 +34,7 @@ A pace that's set on the gauge, or by the arrow or Page keys, is *held*. A point
 - When one pilgrim is left, the loop stops and a recording is dropped. Both buttons are then disabled, as they are before Begin.
 - The loop's keys are lit in blue, and read its rate. The gauge stays yours, and the caption describes your gates, or else the loop's.
 
-While the loop is playing, its rests included, your tune is on top and the loop is steady under it:
+While the loop is playing, its rests included, your tune is on top and the loop is steady under it. Apart from a brief softer tread as a player changes gates or the loop starts:
 
 - Neither player's loudness follows what the other opens or shuts. If you take one of the loop's bridges, its others stay as they were.
 - With one gate open, you're within half a dB of how loud you are with no loop. A chord of yours is softer than with no loop, by 2.8 dB for two gates and 5.1 dB for all eight.
@@ -45,22 +45,25 @@ Loudness here is that of a bridge's own sound, before the echo, over a quarter o
 
 ## The rules that it keeps
 
-The pilgrims are counted, recorded and looped on the audio thread, by the same code that makes the sound. The page shows a copy of that count.
+The pilgrims are counted, recorded and looped on the audio thread, by the same code that makes the sound. The page shows a copy of that count. Time goes in *ticks*, of which there are 375 a second.
 
-**Proved,** by the claims in `tuning`, `pulse`, `bridge`, `pilgrimage`, `phrase`, `looper`, `timber`, `balance`, `instrument` and `daylight`. They reach as far as `Instrument.play` and `Instrument.fill`, which are what the audio thread calls. A footfall's exact time and the rates of the loop's gates are claimed only of the `Pilgrimage` that the instrument plays, recording and the two buttons only of its `Looper`, and the players' loudness only of its `Balance`.
+**Proved** of that code, by the claims in `tuning`, `pulse`, `bridge`, `pilgrimage`, `phrase`, `looper`, `timber`, `balance`, `instrument` and `daylight`:
 
 - Those waiting, crossing and arrived always total a million.
 - Everyone who leaves the near bank makes one footfall, at a gate that you or the loop has open, and nothing else makes one.
 - Each footfall strikes its own bridge's planks once, and nothing else strikes them. The instrument is exactly silent until somebody steps on.
-- Until only the last pilgrim is left, an open gate lets people on evenly and at exactly its rate, which is yours if you hold it, and otherwise the loop's. At a steady pace, its footfalls' times are exactly a beat apart, and the number in any second is less than one away from the rate, whatever the other gates do. While the pace slides, the rate is between the old one and the new.
+- Until only the last pilgrim is left, an open gate lets people on evenly and at exactly its rate, which is yours if you hold it, and otherwise the loop's. At a steady pace, its footfalls are exactly a beat apart, and the number in any second is less than one away from the rate, whatever the other gates do. When you change the pace of a sounding gate, its rate stays between the old one and the new. That it gets to the new one is only tested.
 - The exception is a first beat that finds no room, which is missed. A bridge has room for any beat once 12 ticks, or 32 milliseconds, have passed without a footfall. If Record has never been used, no beat is missed.
 - The gates' rates are exactly 9:8, 5:4, 4:3, 3:2, 5:3, 15:8 and 2:1 to the first one's, at every pace. Each player's beats stay in step.
 - A recording holds your gates and pace at each tick from the first open gate, and the count of those who stepped on. The phrase is replaced only by a finished one, of half a second to 30 seconds.
 - Every round is exactly as long as the phrase, and asks for the same gates and paces at the same ticks, whatever you play and however the sound is divided into blocks. That its beat runs evenly across the join is only tested.
-- Once the loop has started, how hard each player's footfalls are struck goes by that player's own gates and beat, and not by the other's. It's never harder than that many gates would be alone. Apart from the softer tread at a change of gates, it's less than 6 dB softer, and about half a dB at most for one gate of yours. That the softer tread is brief, and that every round is as loud, are only tested.
+- While the loop plays, each player has a level that follows their own gates and beat, and not the other's. The exception is the loop's first moment, which is softer if you've just sent someone on.
+- That level is never above a solo's with as many gates. Apart from the softer tread at a change of gates, it's less than 6 dB below, and about half a dB at most for one gate of yours. These are only tested: the solo's own level, when the softer tread comes and how long it lasts, and that every round is as loud.
 - Nobody is jostled or falls. On every bridge, people keep their distance, never stop or overtake, and leave only by the far end, within 16 seconds.
 - The last pilgrim can't step on until all of the others have arrived, you have a gate open, and the page says that it was opened for him. So the loop never sends him, and it stops when he's the only one left. A press that then breaks the silence lets him on at once, and he strolls, in full daylight. That never dims as more arrive.
 - Making the sound never panics.
+
+Some of those are proved of one part of the instrument, and only tested of the whole: a footfall's exact time and the loop's rates (`Pilgrimage`), recording and its two buttons (`Looper`), and the levels (`Balance`). A browser with no sound runs the same parts on the page's own clock, and that it keeps time is only tested.
 
 These are proved of the page, by the claims in `app`, `saves` and `controls`:
 
@@ -74,9 +77,9 @@ The compiler checks that only `speakers` and `performance` use the browser's sou
 
 | Where a proof stops | What's tested beyond it |
 |-|-|
-| At the strike. No claim says how hard it is with no loop, what one pilgrim's own tread adds, or what samples it becomes | Every gate knocks on its beats, has a pitch equal to its count, and is heard in a chord. The knocks die away. Each bridge's own sound is measured by the quarter second, alone, over a loop and in one. See `timber.tests`, `balance.tests` and `instrument.tests` |
+| At a player's level. No claim says how hard one pilgrim's foot then strikes, or what samples that becomes | Every gate knocks on its beats, has a pitch equal to its count, and is heard in a chord. The knocks die away. Each bridge's own sound is measured by the quarter second, alone, over a loop and in one. See `timber.tests`, `balance.tests` and `instrument.tests` |
 | At the instrument's samples | In Chromium, each sample that reaches the speakers is the instrument's plus its echo, and nothing else. `test/listen.mjs` counts each gate's pulses there, and compares them with the tally. `test/silence.mjs` tries a browser that has no sound, or pauses it |
-| At the speakers, where no sample may reach 1, echo included | `speakers.tests` works out the echo for every chord at each half octave, for drawn phrases, alone and over drawn loops, for a loop that starts and stops under a chord, and for the loudest chords and changes of chord that are known. `test/loudness.mjs` hears the loudest chord in Chromium, at 0.72, and then slides another over a loop of it |
+| At the speakers, where no sample may reach 1, echo included. Some duets are known to break that (see Limits) | `speakers.tests` works out the echo for every chord at each half octave, for drawn phrases, alone and over drawn loops, for a loop that starts and stops under a chord, and for the loudest chords and changes of chord that are known. `test/loudness.mjs` hears the loudest chord in Chromium, at 0.72, and then slides another over a loop of it |
 | At the touch that the page sends | Page tests try the controls, with long runs of presses, on the page's own silent clock. They check that the gauge, the pace keys and "Pace held" open no gate. On the audio thread, `test/interruptions.mjs` tries a quick tap, a hidden tab and a reload, and `test/finale.mjs` that the last footfall takes a press of its own, even if the page is busy |
 | At the commands that the page sends the looper | `looper.tests` times the loop's footfalls, alone and under a second player. `loop_deck.tests` tries the buttons, everything that stops the loop, and what the page shows. `test/looping.mjs` times ten rounds at the speakers while the page is busy, and `test/finale.mjs` lets a loop run the crowd out |
 | At the count | Page tests read back the figures, the cards and the picture. `saves.tests` plays, reloads and closes several tabs, and `test/storage.mjs` tries the real audio thread, and a browser that refuses storage. `slow/million.mjs` plays the whole million in real time, and is run by hand |
@@ -102,7 +105,7 @@ None of these rules relies on a check at run time. Nothing checks that the timbe
 - The keyboard sets whole semitones, and its keys go by position. On a keyboard that isn't QWERTY, the gates are the first eight keys of the middle row, whatever their letters, and R and P go by position too.
 - A browser has no lock on its storage. If two tabs save within a few milliseconds, the device may keep the lower count until the next step. A browser that's killed may lose its last minute of saves.
 - A tab that the browser duplicates or restores is taken for a reloaded one, and keeps its own count.
-- Nothing limits the sound, so don't raise its level. Searches for the worst run of chords and paces, timed to a few milliseconds, reached 0.83 with one player and 0.96 with two. That isn't a proof that none reaches 1.
+- Nothing limits the sound, so don't raise its level. Searches for the worst run of chords and paces, timed to a few milliseconds, reached 0.83 with one player and 1.05 with two. So a duet can clip, which is a bug: REVIEWS.md gives one that does.
 
 ## What was decided here
 
