@@ -1,5 +1,8 @@
-import test_tabs { BoundingBox, css }
-import ./helpers { NoSpeakers, height_of_octave, lit_keys, open_with_arrived, rates, subtitle }
+import test_tabs { BoundingBox, css, wait }
+import ./helpers {
+  NoSpeakers, height_of_octave, is_asking, is_on, lit_keys, open_with_arrived, rates, readout,
+  subtitle, tally,
+}
 import ./speakers { Speakers }
 
 with test_tabs, Speakers = NoSpeakers {}
@@ -92,4 +95,43 @@ test "every button takes a click that begins and ends on it, however far the mou
     expect clicked != untouched.screen()
     expect screen_after_click(button, button.width - 10.0) == clicked
   }
+}
+
+test "Space props after Record is clicked, and the phrase goes on looping" {
+  tab = open_with_arrived(0)
+  tab.click("Begin")
+  tab.click("Record")
+  tab.key_down("a")
+  wait(900ms)
+  tab.key_up("a")
+  wait(1s)
+  tab.click("Record")
+  tab.press("space")
+  tab.press("d")
+  wait(1s)
+  expect is_on(tab, "Prop open") and lit_keys(tab) == "D"
+  expect readout(tab) == ["Looping", "1.9 seconds", "2 pilgrims"]
+}
+
+test "Space props after Listen or Keep going is clicked, and presses Listen after Tab" {
+  set_time_limit(2m)
+  tab = open_with_arrived(0)
+  tab.click("Begin")
+  tab.click("Listen")
+  wait(300ms)
+  tab.press("escape")
+  tab.press("space")
+  wait(2s)
+  expect is_on(tab, "Prop open") and tally(tab)[0] == "999,999"
+
+  tab.click("Begin again")
+  expect is_asking(tab)
+  tab.click("Keep going")
+  tab.press("space")
+  expect not is_on(tab, "Prop open") and not is_asking(tab)
+
+  tab.press("shift+tab")
+  expect tab.is_focused("Listen")
+  tab.press("space")
+  expect is_on(tab, "Listen") and not is_on(tab, "Prop open")
 }

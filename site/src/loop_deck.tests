@@ -1,6 +1,6 @@
 import test_tabs { BrowserTab, css, wait }
 import ./helpers {
-  NoSpeakers, height_of_octave, lit_keys, open_with_arrived, raise_octaves, rates, readout,
+  NoSpeakers, height_of_octave, is_on, lit_keys, open_with_arrived, raise_octaves, rates, readout,
   record_the_chord, record_the_walk, subtitle, tally,
 }
 import ./speakers { Speakers }
@@ -23,8 +23,6 @@ fn spent_in(tab: BrowserTab, time: Duration) -> Int {
   wait(time)
   before - waiting(tab)
 }
-
-fn is_on(tab: BrowserTab, button: Str) -> Bool { tab.attribute(button, "aria-pressed") == "true" }
 
 fn expect_the_walk_from_the_top(tab: BrowserTab) {
   expect readout(tab) == ["Looping", "2.0 seconds", "5 pilgrims"]
