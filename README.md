@@ -24,6 +24,8 @@ Hold A and G to hear two against three, and slide up until it's a perfect fifth.
 
 A pace that's set on the gauge, or by the arrow or Page keys, is *held*. A pointer that only passes over then leaves it alone, and so does one that's dragged up from a key, so a mouse can play a tune. **Pace held** shows until the pace is freed, by that button, a press on the picture, Listen or a confirmed Begin again. Escape doesn't free it, and the page opens with it free.
 
+**Space** props, whatever you last clicked or tapped. It presses a button only if you've moved to that button with Tab since, or it's an answer to Begin again. On a gate's key it always props. **Enter** presses whichever button has the focus, even from a click.
+
 ## The loop
 
 - **Record** stops any loop, and starts recording as soon as you have a gate open. A second press finishes, and so does reaching 30 seconds. The phrase is your open gates and your pace at each moment. It replaces the old one, and loops at once.

@@ -25,6 +25,7 @@ view Page() {
     id="instrument"
     class="dark"
     tabindex="-1"
+    on.mount={controls.watch_the_focus()}
     on.keydown={controls.key_down(event)}
     on.keyup={controls.key_up(event)}
     on.pointermove={controls.slide(event)}

@@ -1,4 +1,5 @@
 // What each key and each pointer does.
+import browser
 import page
 import widgets/dialog
 import ./hands { Holder }
@@ -6,6 +7,23 @@ import ./looper { Command }
 import ./performance
 import ./scenery/stage { Stage }
 import ./tuning { Gate }
+
+// A click leaves the focus on its button too, and Enter and Tab go on from there.
+var is_focus_by_keyboard = true
+
+// Whether the press of Space that's down has been spent on the props.
+var has_space_propped = false
+
+// This hears a press first, since some handlers keep theirs from the rest of the page.
+pub fn watch_the_focus() {
+  document.on_pointerdown(_ => @is_focus_by_keyboard = false, capture: true)
+  window.on_blur(_ => @has_space_propped = false)
+}
+
+fn is_space_for_a_button() -> Bool {
+  page.exists("dialog button:focus")
+    or (@is_focus_by_keyboard and page.exists("button:focus:not(.key)"))
+}
 
 pub fn begin() {
   performance.wake()
@@ -28,7 +46,7 @@ pub fn key_down(event: KeyEvent) {
   if gate_of(event) is some(gate) {
     if not event.repeat { press(:key(gate), gate) }
 
-    // Otherwise Space would press whichever button was last clicked.
+    // Otherwise Space would press a button that Tab had moved to, and not prop this gate.
     Window.focus("instrument")
   } else if event.code is "KeyR" | "KeyP" {
     if not event.repeat {
@@ -40,8 +58,16 @@ pub fn key_down(event: KeyEvent) {
       "ArrowDown" => hands.step(-1)
       "PageUp" => hands.step(12)
       "PageDown" => hands.step(-12)
-      " " if page.exists("button:focus:not(.key)") => return
-      " " => if not event.repeat { hands.toggle_propping() }
+      " " if event.repeat => {}
+      " " if is_space_for_a_button() => return
+      " " => {
+        hands.toggle_propping()
+        @has_space_propped = true
+      }
+      "Tab" => {
+        @is_focus_by_keyboard = true
+        return
+      }
       "Escape" => performance.hush()
       else => return
     }
@@ -53,8 +79,11 @@ pub fn key_down(event: KeyEvent) {
 pub fn key_up(event: KeyEvent) {
   if gate_of(event) is some(gate) { hands.release(:key(gate)) }
 
-  // Otherwise Space would also click a key that the mouse is holding, and undo its own prop.
-  if event.key == " " and page.exists(".key:focus") { event.prevent_default() }
+  // Space clicks as it comes up, and the focus may have moved since it went down.
+  if event.key == " " {
+    if @has_space_propped or not is_space_for_a_button() { event.prevent_default() }
+    @has_space_propped = false
+  }
 
   // A Mac doesn't report the keys that were let go while Command was down.
   if event.key == "Meta" {
