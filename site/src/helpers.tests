@@ -15,6 +15,15 @@ pub fn open_with_arrived(arrived: Int, pixel_ratio: F64 = 0.25) -> BrowserTab {
   load_page(tab, pixel_ratio: pixel_ratio)
 }
 
+// The same on a phone, with a touch screen.
+pub fn open_on_a_phone(arrived: Int) -> BrowserTab {
+  tab = open_blank_tab()
+  tab.add_touch_screen()
+  tab.store(:tab, "departed", "{arrived}")
+  load_page(tab).resize(390, 800, pixel_ratio: 0.25)
+  tab
+}
+
 // The page has few frames, few pixels and still grain, since a test has no GPU to draw them.
 pub fn load_page(tab: BrowserTab, pixel_ratio: F64 = 0.25) -> BrowserTab {
   tab.resize(1280, 800, pixel_ratio: pixel_ratio)
