@@ -26,6 +26,8 @@ A pace that's set on the gauge, or by the arrow or Page keys, is *held*. A point
 
 **Space** props, whatever you last clicked or tapped. It presses a button only if you've moved to that button with Tab since, or it's an answer to Begin again. On a gate's key it always props. **Enter** presses whichever button has the focus, even from a click.
 
+On a touch screen, every button takes a tap while other fingers are down, and does what a click does. So two fingers can hold a chord while a third props it. One tap, click or press of Space works one control, once.
+
 ## The loop
 
 - **Record** stops any loop, and starts recording as soon as you have a gate open. A second press finishes, and so does reaching 30 seconds. The phrase is your open gates and your pace at each moment. It replaces the old one, and loops at once.
@@ -118,6 +120,7 @@ None of these rules relies on a check at run time. Nothing checks that the timbe
 - No two of your pilgrims tread alike, and at a walk they differ by up to 5 dB, with or without a loop. The loop's all tread alike, or a slow phrase would be louder in one round than in another.
 - A shut bridge keeps the pace of the player who last used it, until the loop stops.
 - **Record** and **Play loop** act as they go down, so that a finger can press one while others hold keys. **Play loop** is disabled whenever it would do nothing.
+- While another finger is down, **Prop open** acts as it's touched, so that all of the fingers can lift together. The remaining buttons wait for the finger to lift, and do nothing if it has slid off.
 - While the loop rests and you have no gate open, there's no caption.
 - The gates shut when one pilgrim is left, so that the last footfall takes a press of its own. They also shut when the tab is hidden.
 - The gauge works before Begin, as the pace keys do. Only a mouse's main button holds or frees the pace.
@@ -137,7 +140,7 @@ All of it is in site/src.
 | The rules | `tuning`, `pulse`, `bridge`, `pilgrimage`, `phrase`, `looper`, `daylight`, `dial` |
 | The sound | `timber`, `balance`, `instrument`, `speakers`, `score` |
 | The words | `harmony`, `story` |
-| The state | `hands`, `controls`, `performance`, `saves`, `recital` |
+| The state | `hands`, `controls`, `taps`, `performance`, `saves`, `recital` |
 | The views | `app`, `picture` and `scenery/`, `keyboard`, `loop_deck`, `gauge`, `cards`, `subtitle` |
 
 It uses Stet's look and its dialog. It leaves out widgets/shortcuts, which runs a command when a key goes down, since a gate has to know when its key comes up too, and R and P are handled beside the gates.

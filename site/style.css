@@ -39,6 +39,8 @@ button {
   box-shadow: none;
   font-weight: normal;
   white-space: nowrap;
+  /* Otherwise a tap beside another finger could be taken for a pinch. */
+  touch-action: none;
 }
 
 button:hover { border-color: var(--faded); }

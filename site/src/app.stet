@@ -10,6 +10,7 @@ import ./picture { Picture }
 import ./saves
 import ./speakers { BrowserSpeakers, Speakers }
 import ./subtitle { Subtitle }
+import ./taps
 
 with Speakers = BrowserSpeakers {}
 
@@ -25,7 +26,10 @@ view Page() {
     id="instrument"
     class="dark"
     tabindex="-1"
-    on.mount={controls.watch_the_focus()}
+    on.mount={
+      controls.watch_the_focus()
+      taps.listen()
+    }
     on.keydown={controls.key_down(event)}
     on.keyup={controls.key_up(event)}
     on.pointermove={controls.slide(event)}

@@ -20,13 +20,12 @@ pub fn open_on_a_phone(arrived: Int) -> BrowserTab {
   tab = open_blank_tab()
   tab.add_touch_screen()
   tab.store(:tab, "departed", "{arrived}")
-  load_page(tab).resize(390, 800, pixel_ratio: 0.25)
-  tab
+  load_page(tab, width: 390)
 }
 
 // The page has few frames, few pixels and still grain, since a test has no GPU to draw them.
-pub fn load_page(tab: BrowserTab, pixel_ratio: F64 = 0.25) -> BrowserTab {
-  tab.resize(1280, 800, pixel_ratio: pixel_ratio)
+pub fn load_page(tab: BrowserTab, pixel_ratio: F64 = 0.25, width: Int = 1280) -> BrowserTab {
+  tab.resize(width, 800, pixel_ratio: pixel_ratio)
   tab.set_frame_rate(10)
   tab.set_reduced_motion(true)
   tab.visit("/")

@@ -22,7 +22,6 @@
   padding: 0;
   border-top: none;
   border-radius: 0 0 7px 7px;
-  touch-action: none;
   transition: none;
 }
 

@@ -71,6 +71,7 @@ view Buttons() {
       }
     </div>
     <button
+      class="prop"
       aria-pressed={hands.is_propping}
       aria-keyshortcuts="Space"
       on.click={hands.toggle_propping()}

@@ -54,61 +54,71 @@ test "Pace held, Begin again, Keep going and Listen each take a tap while a fing
   expect is_on(tab, "Listen") and lit_keys(tab) == "A" and rates(tab)[0] == "2"
 }
 
-type Scene = opening | playing | asking
+// Where the buttons are, and where another finger rests.
+table Scene | within: Str | other_finger: Str {
+  opening   | "main"      | ".tally"
+  playing   | "main"      | ".key:first-child"
+  asking    | "dialog"    | "dialog"
+}
 
 // `beside_a_finger` is a tap that lands after the other finger, and `before_a_finger` lands first.
 type Way = click | lone_tap | beside_a_finger | before_a_finger
 
-fn Scene.open(self) -> BrowserTab {
-  tab = open_on_a_phone(500)
-  if self != :opening {
-    tab.click("Go on")
-    record_the_walk(tab)
-  }
+fn Scene.set(self, tab: BrowserTab) {
+  tab.store(:tab, "departed", "500")
+  tab.reload()
+  if self != :opening { tab.click("Go on") }
+  if self == :playing { record_the_walk(tab) }
 
   tab.press("up")
   if self == :asking { tab.click("Begin again") }
-  tab
 }
 
 // What the page shows after a button is pressed, while A is held if it can be.
-fn Scene.screen_after(self, button: BoundingBox, way: Way) -> Text {
-  tab = @open()
-  everywhere = css("main")
-  rest = tab.bounding_boxes(css(if self == :opening { ".tally" } else { ".key" }))[0]
-  (x, y) = (button.x + button.width / 2.0, button.y + button.height / 2.0)
-  if way == :before_a_finger { tab.finger_down(everywhere, x, y, finger: 2) }
+fn Scene.screen_after(self, tab: BrowserTab, button: BoundingBox, way: Way) -> Text {
+  @set(tab)
+  around = css(@within)
+  corner = tab.bounding_box(around)
+  (x, y) = (button.x - corner.x + 20.0, button.y - corner.y + 15.0)
+  if way == :before_a_finger { tab.finger_down(around, x, y, finger: 2) }
   if way is :beside_a_finger | :before_a_finger {
-    tab.finger_down(everywhere, rest.x + 20.0, rest.y + 20.0)
+    tab.finger_down(css(@other_finger), 20.0, 20.0)
   } else if self == :playing {
     tab.key_down("a")
   }
 
   if way == :click {
-    tab.point_at(everywhere, x, y)
+    tab.point_at(around, x, y)
     tab.pointer_down()
     tab.pointer_up()
   } else {
-    if way != :before_a_finger { tab.finger_down(everywhere, x, y, finger: 2) }
-    tab.finger_move(everywhere, x + 1.0, y, finger: 2)
+    if way != :before_a_finger { tab.finger_down(around, x, y, finger: 2) }
+    tab.finger_move(around, x + 1.0, y, finger: 2)
     tab.finger_up(finger: 2)
   }
 
-  wait(200ms)
+  wait(1s)
   screen = tab.screen()
-  tab.close()
+  if way is :beside_a_finger | :before_a_finger {
+    tab.finger_up()
+  } else if self == :playing {
+    tab.key_up("a")
+  }
+
   screen
 }
 
 test "every button does for a tap just what it does for a click, whatever other finger is down" {
   set_time_limit(8m)
   scene = each(Scene.opening, Scene.playing, Scene.asking)
-  untouched = scene.open()
-  buttons = if scene == :asking { "dialog button" } else { "button:enabled:not(.key)" }
-  for button in untouched.bounding_boxes(css(buttons)) {
-    clicked = scene.screen_after(button, :click)
-    expect clicked != untouched.screen()
-    for way in Way.all[1..] { expect scene.screen_after(button, way) == clicked }
+  tab = open_on_a_phone(500)
+  tab.set_frame_rate(1)
+  scene.set(tab)
+  untouched = tab.screen()
+  for button in tab.bounding_boxes(css("{scene.within} button:enabled:not(.key)")) {
+    clicked = scene.screen_after(tab, button, :click)
+    expect clicked != untouched
+    for way in Way.all[1..] { expect scene.screen_after(tab, button, way) == clicked }
   }
 }
 
@@ -147,7 +157,7 @@ test "a tap doesn't both ask and answer Begin again, even if the answer comes up
   tab.click("Keep going")
   expect answer.overlaps(question)
 
-  if each(true, false) { tab.finger_down("Gate A", 10.0, 10.0) }
+  if each(true, false) { tab.finger_down("Gate A", 10.0, 10.0, finger: 3) }
   (x, y) = (max(question.x, answer.x) + 2.0, max(question.y, answer.y) + 2.0)
   tab.finger_down(css("main"), x, y, finger: 2)
   tab.finger_up(finger: 2)
@@ -155,4 +165,15 @@ test "a tap doesn't both ask and answer Begin again, even if the answer comes up
   expect is_asking(tab)
   tab.tap("Keep going")
   expect tally(tab)[2] == "500"
+}
+
+test "a finger that's on a key throughout Begin again opens no gate as it lifts" {
+  set_time_limit(2m)
+  tab = open_on_a_phone(500)
+  tab.tap("Go on")
+  tab.finger_down("Gate A", 20.0, 20.0)
+  for button in ["Begin again", "Call them back"] { tap_with_a_third_finger(tab, button) }
+  tab.finger_up()
+  wait(300ms)
+  expect tally(tab) == ["1,000,000", "0", "0"] and tab.is_visible("Begin")
 }

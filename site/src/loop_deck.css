@@ -1,6 +1,6 @@
 .loop-deck { display: flex; align-items: center; gap: 0.4rem; }
 
-button { font-size: 0.9rem; touch-action: none; }
+button { font-size: 0.9rem; }
 button.record[aria-pressed="true"] { border-color: #f08f7a; background: #f08f7a; }
 button.play[aria-pressed="true"] { border-color: var(--moonlight); background: var(--moonlight); }
 
