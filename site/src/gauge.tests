@@ -1,6 +1,8 @@
 import random
 import test_tabs { BrowserTab, css, wait }
-import ./helpers { NoSpeakers, height_of_octave, lit_keys, open_with_arrived, rates, tally }
+import ./helpers {
+  NoSpeakers, height_of_octave, lit_keys, open_on_a_phone, open_with_arrived, rates, tally,
+}
 import ./speakers { Speakers }
 
 with test_tabs, Speakers = NoSpeakers {}
@@ -108,4 +110,28 @@ test "one finger drags the gauge while two others hold a chord" {
   tab.finger_up(finger: 3)
   Pointer.finger.drag(tab, 380.0, height_of_octave(tab, 4))
   expect lit_keys(tab) == "A" and rates(tab)[0] == "16"
+}
+
+test "a finger that rests on a bridge or the gauge doesn't take the pace back from a later one" {
+  set_time_limit(2m)
+  (first, second, lit) = each((130.0, 250.0, "D"), (375.0, 380.0, ""))
+  tab = open_on_a_phone(0)
+  tab.tap("Begin")
+  (screen, low, high) = (css(".screen"), height_of_octave(tab, 2), height_of_octave(tab, 8))
+  tab.finger_down(screen, first, low, finger: 1)
+  tab.finger_down(screen, second, height_of_octave(tab, 4), finger: 2)
+  tab.finger_move(screen, second, high, finger: 2)
+  for aside in [1.0, 0.0] {
+    for (finger, x, y) in [(1, first, low), (2, second, high)] {
+      tab.finger_move(screen, x + aside, y, finger: finger)
+      expect rates(tab)[0] == "256" and lit_keys(tab) == lit
+    }
+  }
+
+  tab.finger_up(finger: 2)
+  tab.finger_move(screen, first + 1.0, low, finger: 1)
+  expect rates(tab)[0] == "256" and lit_keys(tab) == lit
+  tab.finger_up(finger: 1)
+  tab.finger_down(screen, first, low, finger: 1)
+  expect rates(tab)[0] == "4"
 }
