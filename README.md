@@ -24,6 +24,8 @@ Hold A and G to hear two against three, and slide up until it's a perfect fifth.
 
 A pace that's set on the gauge, or by the arrow or Page keys, is *held*. A pointer that only passes over then leaves it alone, and so does one that's dragged up from a key, so a mouse can play a tune. **Pace held** shows until the pace is freed, by that button, a press on the picture, Listen or a confirmed Begin again. Escape doesn't free it, and the page opens with it free.
 
+Of the fingers on the picture or its gauge, only the last to get there sets the pace. An earlier one keeps its gate, and sets the pace no more until it has been lifted, even if the later one lifts first.
+
 **Space** props, whatever you last clicked or tapped. It presses a button only if you've moved to that button with Tab since, or it's an answer to Begin again. On a gate's key it always props. **Enter** presses whichever button has the focus, even from a click.
 
 On a touch screen, every button takes a tap while other fingers are down, and does what a click does. So two fingers can hold a chord while a third props it. One tap, click or press of Space works one control, once.
@@ -74,6 +76,7 @@ These are proved of the page, by the claims in `app`, `saves` and `controls`:
 - "Begin again" waits for a yes.
 - Without that yes, a tab writes the device's count only over a lower or unusable one that it has just read. That it does write, and when, is only tested.
 - A pointer's move leaves a held pace alone, unless that pointer is dragging the gauge. Knowing when a drag begins and ends is only tested.
+- A finger that has lost the pace to a later one doesn't change it by moving. Knowing which fingers have lost it is only tested.
 
 The compiler checks that only `speakers` and `performance` use the browser's sound, and that no markup loads any (package.stet).
 
@@ -123,6 +126,7 @@ None of these rules relies on a check at run time. Nothing checks that the timbe
 - While another finger is down, **Prop open** acts as it's touched, so that all of the fingers can lift together. The remaining buttons wait for the finger to lift, and do nothing if it has slid off.
 - While the loop rests and you have no gate open, there's no caption.
 - The gates shut when one pilgrim is left, so that the last footfall takes a press of its own. They also shut when the tab is hidden.
+- A finger that's dragged up from a key gets to the picture as it crosses the edge. It doesn't take a held pace from a finger on the gauge. The mouse neither takes the pace from a finger nor loses it to one.
 - The gauge works before Begin, as the pace keys do. Only a mouse's main button holds or frees the pace.
 - **Pace held** is under the keys and not on the picture, where a second click would open a gate.
 - Everyone on a bridge is drawn. In a large crowd on a bank, one figure stands for many.

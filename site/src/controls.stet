@@ -101,15 +101,25 @@ pub fn slide(event: PointerEvent) {
   claim if old hands.is_pace_held and not old hands.on_the_gauge.has(:pointer(event.id)) {
     hands.is_pace_held and identical(hands.setting, old hands.setting)
   }
+  claim if old hands.overtaken.has(:pointer(event.id)) {
+    hands.is_pace_held == old hands.is_pace_held and identical(hands.setting, old hands.setting)
+  }
+
+  pointer = Holder.pointer(event.id)
+  if hands.overtaken.has(pointer) { return }
 
   screen = page.rect(".screen") else return
   gauge = page.rect("#gauge") else return
   height = 1.0 - (event.client_y - gauge.y) / gauge.height
-  if hands.on_the_gauge.has(:pointer(event.id)) {
+  if hands.on_the_gauge.has(pointer) {
     hands.hold_at(height)
   } else if performance.has_begun and event.client_y < screen.y + screen.height {
     hands.slide_to(height)
+  } else {
+    return hands.leave_the_picture(pointer)
   }
+
+  if event.touch { hands.move_on_the_picture(pointer) }
 }
 
 // The gauge lies on the picture, which would take this press for one on a bridge.

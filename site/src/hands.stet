@@ -33,6 +33,12 @@ pub var is_pace_held = false
 // The pointers that were pressed on the gauge, and are still down.
 pub var on_the_gauge = Set<Holder>()
 
+// The fingers that are on the picture or dragging its gauge, in the order that they got there.
+var on_the_picture: List<Holder> = []
+
+// A later finger has taken the pace from each of these, until it's lifted.
+pub var overtaken = Set<Holder>()
+
 pub live open_gates = if @is_guided {
   @guided
 } else {
@@ -62,9 +68,24 @@ pub fn press(holder: Holder, gate: Gate) {
 
 pub fn grip_gauge(holder: Holder) { @on_the_gauge.add(holder) }
 
+pub fn move_on_the_picture(finger: Holder) {
+  if not @on_the_picture.has(finger) { @on_the_picture.push(finger) }
+
+  // A finger that's dragged up from a key can't change a held pace, so the gauge keeps that.
+  is_heeded = @on_the_gauge.has(finger) or not @is_pace_held
+  for earlier in @on_the_picture {
+    if earlier == finger { break }
+    if is_heeded or not @on_the_gauge.has(earlier) { @overtaken.add(earlier) }
+  }
+}
+
+pub fn leave_the_picture(holder: Holder) { @on_the_picture.retain(other => other != holder) }
+
 pub fn release(holder: Holder) {
   @held.swap_remove(holder)
   @on_the_gauge.swap_remove(holder)
+  @overtaken.swap_remove(holder)
+  leave_the_picture(holder)
 }
 
 pub fn mark_heard(gates: [Gate]) {
@@ -133,5 +154,7 @@ task let_go_on_leaving {
     await Window.wait_for(["blur"])
     @held = Map()
     @on_the_gauge = Set()
+    @on_the_picture = []
+    @overtaken = Set()
   }
 }
