@@ -5,9 +5,9 @@ import { mkdtempSync, rmSync } from "node:fs"
 import { tmpdir } from "node:os"
 import { join } from "node:path"
 
-export async function openTab() {
+export async function openTab(extraFlags) {
   const profile = mkdtempSync(join(tmpdir(), "footsteps-"))
-  const flags = ["--headless", "--mute-audio", "--remote-debugging-pipe"]
+  const flags = ["--headless", "--mute-audio", "--remote-debugging-pipe", ...extraFlags]
   flags.push("--disable-background-networking", `--user-data-dir=${profile}`)
   if (process.env.STET_NO_BROWSER_SANDBOX) flags.push("--no-sandbox")
   const browser = spawn(process.env.CHROME_PATH ?? "chromium", flags, {
@@ -59,6 +59,7 @@ export async function openTab() {
       const { windowId } = await call("Browser.getWindowForTarget", { targetId })
       await call("Browser.setWindowBounds", { windowId, bounds: { windowState } })
     },
+    restartGraphics: () => call("Browser.crashGpuProcess"),
     async reload() {
       const loaded = once(events, "Page.loadEventFired")
       await send("Page.reload")

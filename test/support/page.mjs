@@ -60,15 +60,16 @@ export const readout = `[...document.querySelectorAll(".readout span")].map(it =
 
 export const waitForLooper = (tab, state) => waitUntil(tab, `${readout}[0] === "${state}"`)
 
-// `preamble` runs before the page does, and `extraFiles` are served beside the site's own.
-export async function withPage({ preamble = "", extraFiles = {} }, play) {
+// `preamble` runs before the page does, `extraFiles` are served beside the site's own, and `flags`
+// are for Chromium.
+export async function withPage({ preamble = "", extraFiles = {}, flags = [] }, play) {
   const server = createServer(async (request, response) => {
     const path = request.url === "/" ? "/index.html" : request.url
     const body = extraFiles[path] ?? (await readFile(join(site, path)).catch(() => null))
     response.writeHead(body ? 200 : 404, { "content-type": types[extname(path)] ?? "" }).end(body)
   }).listen(0, "127.0.0.1")
 
-  const tab = await openTab()
+  const tab = await openTab(flags)
   try {
     await tab.send("Page.addScriptToEvaluateOnNewDocument", { source: preamble })
     await tab.send("Page.navigate", { url: `http://127.0.0.1:${server.address().port}/` })
