@@ -64,3 +64,28 @@ await withPicture(2, async tab => {
   await waitUntil(tab, `${robes} > ${before + 500}`)
   console.log("Both crowds came back, and G's bridge filled with people.")
 })
+
+const photograph = async tab => (await tab.send("Page.captureScreenshot")).data
+
+// The page is taken to be drawn once it looks the same twice running.
+async function settledPhotograph(tab) {
+  for (let last; ; await sleep(500)) {
+    const next = await photograph(tab)
+    if (next === last) return next
+    last = next
+  }
+}
+
+// Whatever is drawn, and on however many canvases, not a pixel of the window may differ.
+for (const pixelRatio of [1, 2]) {
+  await withPicture(pixelRatio, async tab => {
+    for (const when of ["before Go on", "after Go on"]) {
+      if (when === "after Go on") await click(tab, "Go on")
+      const before = await settledPhotograph(tab)
+      await restartGraphics(tab)
+      const where = `${when}, at a pixel ratio of ${pixelRatio}`
+      assert(await photograph(tab) === before, `The picture changed ${where}.`)
+      console.log(`The picture came back as it was ${where}.`)
+    }
+  })
+}
