@@ -89,7 +89,7 @@ The compiler checks that only `speakers` and `performance` use the browser's sou
 | At the speakers, where no sample may reach 1, echo included. Some duets are known to break that (see Limits) | `speakers.tests` works out the echo for every chord at each half octave, for drawn phrases, alone and over drawn loops, for a loop that starts and stops under a chord, and for the loudest chords and changes of chord that are known. `test/loudness.mjs` hears the loudest chord in Chromium, at 0.72, and then slides another over a loop of it |
 | At the touch that the page sends | Page tests try the controls, with long runs of presses, on the page's own silent clock. They check that the gauge, the pace keys and "Pace held" open no gate. On the audio thread, `test/interruptions.mjs` tries a quick tap, a hidden tab and a reload, and `test/finale.mjs` that the last footfall takes a press of its own, even if the page is busy |
 | At the commands that the page sends the looper | `looper.tests` times the loop's footfalls, alone and under a second player. `loop_deck.tests` tries the buttons, everything that stops the loop, and what the page shows. `test/looping.mjs` times ten rounds at the speakers while the page is busy, and `test/finale.mjs` lets a loop run the crowd out |
-| At the count | Page tests read back the figures, the cards and the picture. `saves.tests` plays, reloads and closes several tabs, and `test/storage.mjs` tries the real audio thread, and a browser that refuses storage. `slow/million.mjs` plays the whole million in real time, and is run by hand |
+| At the count | Page tests read back the figures, the cards and the picture. `test/graphics.mjs` restarts Chromium's graphics, and compares every pixel a second after they're back. `saves.tests` plays, reloads and closes several tabs, and `test/storage.mjs` tries the real audio thread, and a browser that refuses storage. `slow/million.mjs` plays the whole million in real time, and is run by hand |
 
 None of these rules relies on a check at run time. Nothing checks that the timber or the echo sounds good.
 
@@ -133,6 +133,7 @@ None of these rules relies on a check at run time. Nothing checks that the timbe
 - A key's rate has no decimal places when it's exactly whole, and is otherwise rounded.
 - If the browser can't make sound, as on a site without https, the page says so and plays in silence. If it only pauses the sound, the page says that, and everyone stands still until it resumes.
 - In a short window, the first screen leaves out words to make room for its buttons.
+- If the browser's graphics restart, the whole picture is painted again as soon as they're back.
 - If the device asks for reduced motion, the flicker, the grain and the water are still.
 
 ## The code

@@ -17,7 +17,7 @@ const preamble = `
 
 // The window is small, and the water and grain are still, so that two pictures can be compared.
 const withPicture = (pixelRatio, play) => withPage({ preamble, flags }, async tab => {
-  const screen = { width: 480, height: 480, deviceScaleFactor: pixelRatio, mobile: false }
+  const screen = { width: 360, height: 440, deviceScaleFactor: pixelRatio, mobile: false }
   const features = [{ name: "prefers-reduced-motion", value: "reduce" }]
   await tab.send("Emulation.setDeviceMetricsOverride", screen)
   await tab.send("Emulation.setEmulatedMedia", { features })
@@ -49,9 +49,7 @@ const countPixels = (id, test, from = 0, to = 1) => `(() => {
   return count
 })()`
 
-await withPicture(2, async tab => {
-  await click(tab, "Go on")
-  await restartGraphics(tab)
+async function checkThePeople(tab) {
   for (const id of ["landscape", "far-bank", "near-bank"]) {
     assert(await tab.evaluate(countPixels(id, "true")) > 1000, `The ${id} is empty.`)
   }
@@ -61,9 +59,9 @@ await withPicture(2, async tab => {
   const before = await tab.evaluate(robes)
   await moveOctaves(tab, 7)
   await tab.key("keyDown", "KeyG")
-  await waitUntil(tab, `${robes} > ${before + 500}`)
+  await waitUntil(tab, `${robes} > ${before} + 100 * devicePixelRatio ** 2`)
   console.log("Both crowds came back, and G's bridge filled with people.")
-})
+}
 
 const photograph = async tab => (await tab.send("Page.captureScreenshot")).data
 
@@ -87,5 +85,6 @@ for (const pixelRatio of [1, 2]) {
       assert(await photograph(tab) === before, `The picture changed ${where}.`)
       console.log(`The picture came back as it was ${where}.`)
     }
+    await checkThePeople(tab)
   })
 }

@@ -101,6 +101,7 @@ pub fn slide(event: PointerEvent) {
   claim if old hands.is_pace_held and not old hands.on_the_gauge.has(:pointer(event.id)) {
     hands.is_pace_held and identical(hands.setting, old hands.setting)
   }
+
   claim if old hands.overtaken.has(:pointer(event.id)) {
     hands.is_pace_held == old hands.is_pace_held and identical(hands.setting, old hands.setting)
   }

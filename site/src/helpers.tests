@@ -40,7 +40,9 @@ pub fn lit_keys(tab: BrowserTab) -> Text {
   tab.texts(css(".key[aria-pressed=true] .letter")).join("")
 }
 
-pub fn is_on(tab: BrowserTab, button: Str) -> Bool { tab.attribute(button, "aria-pressed") == "true" }
+pub fn is_on(tab: BrowserTab, button: Str) -> Bool {
+  tab.attribute(button, "aria-pressed") == "true"
+}
 
 // Whether the Begin again question shows.
 pub fn is_asking(tab: BrowserTab) -> Bool { tab.count(css("dialog[open]")) > 0 }

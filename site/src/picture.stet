@@ -20,6 +20,10 @@ const shutting_ms = 220.0
 
 var stage: Stage? = none
 
+// When the browser's graphics restart, it gives each canvas back blank and with its pen reset, and
+// the sheets of figures are lost. So everything is painted afresh whenever this goes up.
+var restorations = 0
+
 live light = F64(daylight(performance.latest.arrived)) / F64(full_sun)
 
 pub view Picture() {
@@ -28,7 +32,10 @@ pub view Picture() {
     role="img"
     aria-label="Eight floating bridges cross a wide river, toward a hill with temples."
     style.--gloom={1.0 - @light}
-    on.mount={await keep_measuring(element)}
+    on.mount={
+      element.on_contextrestored(_ => note_restoration(), capture: true)
+      await keep_measuring(element)
+    }
   >
     <canvas id="landscape"></canvas>
     <div class="tinted">
@@ -38,6 +45,14 @@ pub view Picture() {
     </div>
     <div class="film"></div>
   </div>
+}
+
+// The canvases come back one after another, and a slow GPU shouldn't paint them all for each.
+action note_restoration() {
+  restart if running
+
+  await sleep(50ms)
+  @restorations += 1
 }
 
 // Moving the window to another screen can change its pixel ratio and not its size.
@@ -68,7 +83,7 @@ fn fresh_pen(canvas: HTMLCanvasElement?, size: Stage) -> Pen? {
 }
 
 task paint_landscape {
-  restart on @stage, @light
+  restart on @stage, @restorations, @light
 
   size = @stage else return
   pen = fresh_pen(document.element("canvas#landscape"), size) else return
@@ -76,7 +91,7 @@ task paint_landscape {
 }
 
 task paint_river {
-  restart on @stage
+  restart on @stage, @restorations
 
   size = @stage else return
   pen = fresh_pen(document.element("canvas#river"), size) else return
@@ -106,7 +121,7 @@ task paint_river {
 }
 
 task paint_far_bank {
-  restart on @stage
+  restart on @stage, @restorations
 
   size = @stage else return
   pen = fresh_pen(document.element("canvas#far-bank"), size) else return
@@ -125,7 +140,7 @@ task paint_far_bank {
 }
 
 task paint_near_bank {
-  restart on @stage
+  restart on @stage, @restorations
 
   size = @stage else return
   pen = fresh_pen(document.element("canvas#near-bank"), size) else return
