@@ -4,7 +4,7 @@ import math { pi }
 import random
 import ./dial
 import ./instrument { Instrument, Touch }
-import ./pilgrimage { Pilgrimage }
+import ./pilgrimage { Pilgrimage, everyone }
 import ./timber { tick_samples }
 import ./tuning { Gate, Pace, ticks_per_second }
 
@@ -253,6 +253,36 @@ test "the loudest duet that a search has found stays under 0.97" {
     ("fgj", 3888, 61), ("gj", 2021, 21), ("fghj", 243, 6), ("dfghj", 11_851, 9),
   ]
   expect peak_at_the_speakers(phrase, looped: looped).to_fixed(3) == "0.963"
+}
+
+// A review found this, by choosing one chord after another to add the most to a single sample.
+const loud_tune: Phrase = [
+  ("k", 24_747, 59), ("k", 12_521, 45), ("k", 14_182, 43), ("k", 11_172, 39), ("k", 3953, 42),
+  ("k", 9872, 39), ("k", 27_300, 38), ("k", 17_531, 62), ("k", 7580, 48), ("k", 9025, 39),
+  ("k", 13_344, 42), ("k", 19_707, 41), ("k", 13_912, 42), ("k", 1941, 38),
+]
+
+const loud_loop: Phrase = [
+  ("sfh", 9942, 39), ("asdfhj", 3194, 41), ("j", 15_074, 68), ("fh", 2189, 40), ("", 30_416, 14),
+  ("fghj", 6224, 38), ("adfghj", 11_785, 38), ("dfhj", 8571, 47), ("dhj", 24_824, 38),
+  ("fj", 4721, 41), ("dghj", 6864, 38), ("j", 30_014, 46), ("sdfghj", 2774, 50),
+  ("ghj", 10_440, 40), ("sdfghj", 2186, 38),
+]
+
+test "a duet whose knocks and echoes all meet on one sample doesn't clip" {
+  set_time_limit(2m)
+  expect peak_at_the_speakers(loud_tune, looped: loud_loop) < 1.0
+}
+
+test "that duet spends 771 pilgrims to record, and 1,237 to play" {
+  var recorder = Instrument(Pilgrimage())
+  recorder.command(:record)
+  _ = play_on(edit recorder, loud_loop, 0)
+  recorder.command(:record)
+  var instrument = Instrument(Pilgrimage(), phrase: recorder.looper.phrase)
+  instrument.command(:play)
+  _ = play_on(edit instrument, loud_tune, 0)
+  expect [recorder, instrument].map(it => everyone - it.pilgrimage.waiting) == [771, 1237]
 }
 
 // Tries each chord that adds some of `notes` to one that has `size` notes already. A chord is its
