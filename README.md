@@ -49,6 +49,10 @@ While the loop is playing, its rests included, your tune is on top and the loop 
 
 Loudness here is that of a bridge's own sound, before the echo, over a quarter of a second.
 
+## The limiter
+
+Whatever is played, no sample at the speakers reaches 1, echo included. A sample of up to 0.9 goes through unchanged, to within 0.0001 and with no delay, and silence is exact. A louder one is rounded off to under 0.99. No solo that a search has found gets that loud, and few duets do.
+
 ## The rules that it keeps
 
 The pilgrims are counted, recorded and looped on the audio thread, by the same code that makes the sound. The page shows a copy of that count. Time goes in *ticks*, of which there are 375 a second.
@@ -78,6 +82,8 @@ These are proved of the page, by the claims in `app`, `saves` and `controls`:
 - A pointer's move leaves a held pace alone, unless that pointer is dragging the gauge. Knowing when a drag begins and ends is only tested.
 - A finger that has lost the pace to a later one doesn't change it by moving. Knowing which fingers have lost it is only tested.
 
+It's proved of the limiter's curve, in `limiter`, that every point is between -1 and 1, and that those from -0.9 to 0.9 leave a sample as it is. That all of the sound goes through that curve, and what the browser does between its points, are only tested.
+
 The compiler checks that only `speakers` and `performance` use the browser's sound, and that no markup loads any (package.stet).
 
 **Only tested,** because the proofs stop here:
@@ -85,8 +91,9 @@ The compiler checks that only `speakers` and `performance` use the browser's sou
 | Where a proof stops | What's tested beyond it |
 |-|-|
 | At a player's level. No claim says how hard one pilgrim's foot then strikes, or what samples that becomes | Every gate knocks on its beats, has a pitch equal to its count, and is heard in a chord. The knocks die away. Each bridge's own sound is measured by the quarter second, alone, over a loop and in one. See `timber.tests`, `balance.tests` and `instrument.tests` |
-| At the instrument's samples | In Chromium, each sample that reaches the speakers is the instrument's plus its echo, and nothing else. `test/listen.mjs` counts each gate's pulses there, and compares them with the tally. `test/silence.mjs` tries a browser that has no sound, or pauses it |
-| At the speakers, where no sample may reach 1, echo included. Some duets are known to break that (see Limits) | `speakers.tests` works out the echo for every chord at each half octave, for drawn phrases, alone and over drawn loops, for a loop that starts and stops under a chord, and for the loudest chords and changes of chord that are known. `test/loudness.mjs` hears the loudest chord in Chromium, at 0.72, and then slides another over a loop of it |
+| At the instrument's samples | In Chromium, each sample that reaches the speakers is the instrument's plus its echo, and nothing else, as long as that's under 0.9. `test/listen.mjs` counts each gate's pulses there, and compares them with the tally. `test/silence.mjs` tries a browser that has no sound, or pauses it |
+| At the limiter's curve | `test/limiter.mjs` sends sound of every loudness to the speakers in Chromium, and checks each sample. `speakers.tests` tries a duet that would reach 1.037, and comes out at 0.954 |
+| At the level, which the limiter would hide if it were raised | These measure it before the limiter, where it has to stay under 1. `speakers.tests` works out the echo for every chord at each half octave, for drawn phrases, alone and over drawn loops, for a loop that starts and stops under a chord, and for the loudest chords and changes of chord that are known. `test/loudness.mjs` hears the loudest chord in Chromium, at 0.72, and then slides another over a loop of it |
 | At the touch that the page sends | Page tests try the controls, with long runs of presses, on the page's own silent clock. They check that the gauge, the pace keys and "Pace held" open no gate. On the audio thread, `test/interruptions.mjs` tries a quick tap, a hidden tab and a reload, and `test/finale.mjs` that the last footfall takes a press of its own, even if the page is busy |
 | At the commands that the page sends the looper | `looper.tests` times the loop's footfalls, alone and under a second player. `loop_deck.tests` tries the buttons, everything that stops the loop, and what the page shows. `test/looping.mjs` times ten rounds at the speakers while the page is busy, and `test/finale.mjs` lets a loop run the crowd out |
 | At the count | Page tests read back the figures, the cards and the picture. `test/graphics.mjs` restarts Chromium's graphics, and compares every pixel a second after they're back. `saves.tests` plays, reloads and closes several tabs, and `test/storage.mjs` tries the real audio thread, and a browser that refuses storage. `slow/million.mjs` plays the whole million in real time, and is run by hand |
@@ -112,14 +119,14 @@ None of these rules relies on a check at run time. Nothing checks that the timbe
 - The keyboard sets whole semitones, and its keys go by position. On a keyboard that isn't QWERTY, the gates are the first eight keys of the middle row, whatever their letters, and R and P go by position too.
 - A browser has no lock on its storage. If two tabs save within a few milliseconds, the device may keep the lower count until the next step. A browser that's killed may lose its last minute of saves.
 - A tab that the browser duplicates or restores is taken for a reloaded one, and keeps its own count.
-- Nothing limits the sound, so don't raise its level. Searches for the worst run of chords and paces, timed to a few milliseconds, reached 0.83 with one player and 1.05 with two. So a duet can clip, which is a bug: REVIEWS.md gives one that does.
+- The limiter roughens any peak that it rounds off, so don't raise the level. Searches for the worst run of chords and paces, timed to a few milliseconds, reached 0.83 before it with one player, and 1.05 with two.
 
 ## What was decided here
 
 - A gate that breaks your silence sounds at once, unless you sent someone on in the last thirtieth of a second or so. The loop starts its beat afresh after every rest, however short.
 - A player's pilgrims tread more softly the more gates that player has open. The loop's count includes any that you've taken from it.
-- One gate of yours gives way by 0.45 dB while the loop is playing, since a search found a duet that just clipped without that.
-- While the loop is playing, a change of gates just after a beat softens that player's own tread for about a hundredth of a second, or two chords that met could clip. The loop also treads softly for a moment if it starts on your heels, and so do you just after it stops. That goes by the gates and beats, and not by the sound.
+- One gate of yours gives way by 0.45 dB while the loop is playing, since a search found a duet that just reached 1 without that, before the limiter.
+- While the loop is playing, a change of gates just after a beat softens that player's own tread for about a hundredth of a second, or two chords that met could drive the limiter hard. The loop also treads softly for a moment if it starts on your heels, and so do you just after it stops. That goes by the gates and beats, and not by the sound.
 - No two of your pilgrims tread alike, and at a walk they differ by up to 5 dB, with or without a loop. The loop's all tread alike, or a slow phrase would be louder in one round than in another.
 - A shut bridge keeps the pace of the player who last used it, until the loop stops.
 - **Record** and **Play loop** act as they go down, so that a finger can press one while others hold keys. **Play loop** is disabled whenever it would do nothing.
@@ -143,7 +150,7 @@ All of it is in site/src.
 | Part | Files |
 |-|-|
 | The rules | `tuning`, `pulse`, `bridge`, `pilgrimage`, `phrase`, `looper`, `daylight`, `dial` |
-| The sound | `timber`, `balance`, `instrument`, `speakers`, `score` |
+| The sound | `timber`, `balance`, `instrument`, `limiter`, `speakers`, `score` |
 | The words | `harmony`, `story` |
 | The state | `hands`, `controls`, `taps`, `performance`, `saves`, `recital` |
 | The views | `app`, `picture` and `scenery/`, `keyboard`, `loop_deck`, `gauge`, `cards`, `subtitle` |

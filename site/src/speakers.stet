@@ -1,5 +1,6 @@
 // The way from the instrument to the listener's ears.
 import browser
+import ./limiter
 import ./scatter { scatter }
 import ./timber { sample_rate }
 
@@ -26,10 +27,17 @@ pub fn open() -> Output? {
   valley = GainNode(context)
   echo = ConvolverNode(context, buffer: echo_of_one_knock())
   distance = GainNode(context, gain: echo_level)
-  valley.connect(context.destination)
+
+  // A shaper's curve runs from -1 to 1, so the sound is scaled to fit, and the curve scales it
+  // back.
+  mix = GainNode(context, gain: 1.0 / limiter.reach)
+  shaper = WaveShaperNode(context, curve: Float32Array(limiter.curve()))
+  valley.connect(mix)
   valley.connect(echo)
   echo.connect(distance)
-  distance.connect(context.destination)
+  distance.connect(mix)
+  mix.connect(shaper)
+  shaper.connect(context.destination)
   Output { context, valley }
 }
 

@@ -1,5 +1,6 @@
-// No sample at the speakers reaches 1. These tests work out the echo as the Web Audio standard says
-// that a browser does, and test/loudness.mjs listens to a real one.
+// These tests work out the echo and the limiter as the Web Audio standard says that a browser does,
+// and test/loudness.mjs and test/limiter.mjs listen to a real one. Most measure the sound before
+// the limiter, which would hide a level that had been raised.
 import math { pi }
 import random
 import ./dial
@@ -99,23 +100,38 @@ fn peak(sound: [F64]) -> F64 {
 
 fn mix(a: [F64], b: [F64]) -> List<F64> { List.filled_by(a.size, i => a[i] + b[i]) }
 
-fn peak_at_the_speakers(phrase: Phrase, looped: Phrase = []) -> F64 {
-  var loudest = 0.0
-  for channel in 0..2 {
+// Both speakers' samples, with their echoes.
+fn unlimited(phrase: Phrase, looped: Phrase = []) -> List<F64> {
+  [0, 1].flat_map(channel => {
     sound = play(phrase, channel, looped: looped)
-    loudest = max(loudest, peak(mix(sound, echo_of(sound, channel))))
-  }
-
-  loudest
+    mix(sound, echo_of(sound, channel))
+  })
 }
 
-test "the level is as it was measured in Chromium" {
-  expect peak_at_the_speakers([("ghjk", 3662, 10 * ticks_per_second)]).to_fixed(2) == "0.72"
+fn unlimited_peak(phrase: Phrase, looped: Phrase = []) -> F64 {
+  peak(unlimited(phrase, looped: looped))
+}
+
+// A WaveShaperNode draws straight lines between its curve's points, and level ones beyond its ends.
+fn limit(sound: [F64]) -> List<F64> {
+  points = limiter.curve().map(it => F64(it))
+  sound.map(sample => {
+    along = ((sample / limiter.reach).clamp(-1.0, 1.0) + 1.0) / 2.0 * F64(points.size - 1)
+    i = along.floor().to_int_clamped(0, points.size - 2)
+    points[i] + (along - F64(i)) * (points[i + 1] - points[i])
+  })
+}
+
+test "the level is as it was measured in Chromium, and the limiter leaves it alone" {
+  set_time_limit(2m)
+  sound = unlimited([("ghjk", 3662, 10 * ticks_per_second)])
+  expect peak(sound).to_fixed(2) == "0.72"
+  expect peak(mix(limit(sound), sound.map(sample => -sample))) < 0.0001
 }
 
 test "G H J K doesn't clip in ten seconds at any pace that reads 36.6" {
   set_time_limit(2m)
-  expect peak_at_the_speakers([("ghjk", each(3655..3665), 10 * ticks_per_second)]) < 1.0
+  expect unlimited_peak([("ghjk", each(3655..3665), 10 * ticks_per_second)]) < 1.0
 }
 
 test "the loudest change of chord that a search has found doesn't clip" {
@@ -123,7 +139,7 @@ test "the loudest change of chord that a search has found doesn't clip" {
   phrase: Phrase = [
     ("asfhjk", 8849, 606), ("adgjk", 3663, 41), ("ghk", 3661, 169), ("ghjk", 3664, 189),
   ]
-  expect peak_at_the_speakers(phrase) < 1.0
+  expect unlimited_peak(phrase) < 1.0
 }
 
 fn draw_phrase(seed: Int) -> Phrase {
@@ -140,30 +156,29 @@ fn draw_phrase(seed: Int) -> Phrase {
 
 test "no drawn phrase clips" {
   set_time_limit(2m)
-  expect peak_at_the_speakers(draw_phrase(each(0..20))) < 1.0
+  expect unlimited_peak(draw_phrase(each(0..20))) < 1.0
 }
 
 test "no drawn phrase clips over a drawn loop" {
   set_time_limit(2m)
   seed = each(0..20)
-  expect peak_at_the_speakers(draw_phrase(seed), looped: draw_phrase(100 + seed)) < 1.0
+  expect unlimited_peak(draw_phrase(seed), looped: draw_phrase(100 + seed)) < 1.0
 }
 
 test "A S D F doesn't clip as it slides from 1 to 512 over a loop of the loudest chord" {
   set_time_limit(2m)
   slide: Phrase = List.filled_by(109, semitone => ("asdf", dial.pace(F64(semitone)), 30))
-  expect peak_at_the_speakers(slide, looped: [("ghjk", 3662, 2 * ticks_per_second)]) < 1.0
+  expect unlimited_peak(slide, looped: [("ghjk", 3662, 2 * ticks_per_second)]) < 1.0
 }
 
 test "the loudest two steady chords that a sweep has found don't clip" {
   set_time_limit(2m)
-  expect peak_at_the_speakers([("dfgh", 5276, 3750)], looped: [("jk", 6377, 750)]) < 1.0
+  expect unlimited_peak([("dfgh", 5276, 3750)], looped: [("jk", 6377, 750)]) < 1.0
 }
 
 test "the loudest steady note that a sweep has found doesn't clip over the loudest chord beside it" {
   set_time_limit(2m)
-  expect peak_at_the_speakers([("j", 2942, 3750)], looped: [("ghk", 3662, 750)]).to_fixed(2)
-    == "0.75"
+  expect unlimited_peak([("j", 2942, 3750)], looped: [("ghk", 3662, 750)]).to_fixed(2) == "0.75"
 }
 
 // The chord's knocks all fall together every 246 ticks, so these try places throughout that bar.
@@ -210,7 +225,7 @@ test "a chord doesn't clip when it comes right on the heels of the other player'
     ),
   ]
   (phrase, looped) = duets[each(0, 1)]
-  expect peak_at_the_speakers(phrase, looped: looped) < 1.0
+  expect unlimited_peak(phrase, looped: looped) < 1.0
 }
 
 test "the duets that were loudest when every open gate counted alike are now far from clipping" {
@@ -238,12 +253,12 @@ test "the duets that were loudest when every open gate counted alike are now far
   ]
   (duet, expected) = each((0, "0.556"), (1, "0.544"))
   (phrase, looped) = duets[duet]
-  expect peak_at_the_speakers(phrase, looped: looped).to_fixed(3) == expected
+  expect unlimited_peak(phrase, looped: looped).to_fixed(3) == expected
 }
 
 // The echoes of both players' earlier notes meet on the last knock. With one gate of the hands at
 // full strength and the loop at 0.52, this reached 1.001.
-test "the loudest duet that a search has found stays under 0.97" {
+test "a duet that a search for the loudest found stays under 0.97" {
   phrase: Phrase = [
     ("", 100, 29), ("d", 8103, 11), ("k", 9216, 75), ("", 11_526, 9), ("k", 8737, 54),
     ("k", 10_407, 20), ("", 307, 2), ("k", 6796, 17), ("k", 9105, 30), ("k", 783, 13),
@@ -252,7 +267,7 @@ test "the loudest duet that a search has found stays under 0.97" {
     ("sdhjk", 8508, 20), ("dk", 13_193, 72), ("fh", 2868, 13), ("h", 3638, 52), ("dj", 10_175, 6),
     ("fgj", 3888, 61), ("gj", 2021, 21), ("fghj", 243, 6), ("dfghj", 11_851, 9),
   ]
-  expect peak_at_the_speakers(phrase, looped: looped).to_fixed(3) == "0.963"
+  expect unlimited_peak(phrase, looped: looped).to_fixed(3) == "0.963"
 }
 
 // A review found this, by choosing one chord after another to add the most to a single sample.
@@ -271,7 +286,8 @@ const loud_loop: Phrase = [
 
 test "a duet whose knocks and echoes all meet on one sample doesn't clip" {
   set_time_limit(2m)
-  expect peak_at_the_speakers(loud_tune, looped: loud_loop) < 1.0
+  sound = unlimited(loud_tune, looped: loud_loop)
+  expect peak(sound).to_fixed(3) == "1.037" and peak(limit(sound)).to_fixed(3) == "0.954"
 }
 
 test "that duet spends 771 pilgrims to record, and 1,237 to play" {

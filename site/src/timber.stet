@@ -18,7 +18,7 @@ table Mode | hertz: F64 | decay: F64 | gain: F64 {
   peg      | 1720.0     | 260.0      | -0.05
 }
 
-// Nothing limits the sound, so this is what leaves room for the loudest chords and their echo.
+// This keeps the loudest chords and their echo under the limiter, which would roughen them.
 const level = 0.8
 
 // A crowd muffles the planks, so that each knock has mostly died before the next. Without this, a

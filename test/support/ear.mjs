@@ -27,8 +27,12 @@ function registerEar() {
       const { heard } = this
       const [played, intoEcho, echo, speakers] = inputs.map(input => input[side]?.[i] ?? 0)
       const direct = speakers - echoLevel * echo
-      heard.stray = Math.max(heard.stray, Math.abs(direct - played), Math.abs(intoEcho - played))
-      heard.peak = Math.max(heard.peak, Math.abs(speakers))
+
+      // The limiter may take off what's over 0.9, so the peak is also measured without it.
+      const unlimited = Math.abs(played + echoLevel * echo)
+      const stray = Math.abs(direct - played) - Math.max(unlimited - 0.9, 0)
+      heard.stray = Math.max(heard.stray, stray, Math.abs(intoEcho - played))
+      heard.peak = Math.max(heard.peak, Math.abs(speakers), unlimited)
       heard.echoPeak = Math.max(heard.echoPeak, Math.abs(echoLevel * echo))
       return direct
     }
