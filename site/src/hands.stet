@@ -73,10 +73,13 @@ pub fn move_on_the_picture(finger: Holder) {
 
   // A finger that's dragged up from a key can't change a held pace, so the gauge keeps that.
   is_heeded = @on_the_gauge.has(finger) or not @is_pace_held
+  var passed = @overtaken
   for earlier in @on_the_picture {
     if earlier == finger { break }
-    if is_heeded or not @on_the_gauge.has(earlier) { @overtaken.add(earlier) }
+    if is_heeded or not @on_the_gauge.has(earlier) { passed.add(earlier) }
   }
+
+  @overtaken = passed
 }
 
 pub fn leave_the_picture(holder: Holder) { @on_the_picture.retain(other => other != holder) }
