@@ -94,7 +94,7 @@ The compiler checks that only `speakers` and `performance` use the browser's sou
 | At the instrument's samples | In Chromium, each sample that reaches the speakers is the instrument's plus its echo, and nothing else, as long as that's under 0.9. `test/listen.mjs` counts each gate's pulses there, and compares them with the tally. `test/silence.mjs` tries a browser that has no sound, or pauses it |
 | At the limiter's curve | `test/limiter.mjs` sends sound of every loudness to the speakers in Chromium, and checks each sample. `speakers.tests` tries a duet that would reach 1.037, and comes out at 0.954 |
 | At the level, which the limiter would hide if it were raised | These measure it before the limiter, where it has to stay under 1. `speakers.tests` works out the echo for every chord at each half octave, for drawn phrases, alone and over drawn loops, for a loop that starts and stops under a chord, and for the loudest chords and changes of chord that are known. `test/loudness.mjs` hears the loudest chord in Chromium, at 0.72, and then slides another over a loop of it |
-| At the touch that the page sends | Page tests try the controls, with long runs of presses, on the page's own silent clock. They check that the gauge, the pace keys and "Pace held" open no gate. On the audio thread, `test/interruptions.mjs` tries a quick tap, a hidden tab and a reload, and `test/finale.mjs` that the last footfall takes a press of its own, even if the page is busy |
+| At the touch that the page sends | Page tests try the controls, with long runs of presses, on the page's own silent clock. They check that the gauge, the pace keys and "Pace held" open no gate. `controls.tests` presses Space after drawn runs of clicks, taps and Tabs, `keyboard.tests` taps every button beside another finger, and `gauge.tests` draws runs of three fingers. Touch has only been emulated. On the audio thread, `test/interruptions.mjs` tries a quick tap, a hidden tab and a reload, and `test/finale.mjs` that the last footfall takes a press of its own, even if the page is busy |
 | At the commands that the page sends the looper | `looper.tests` times the loop's footfalls, alone and under a second player. `loop_deck.tests` tries the buttons, everything that stops the loop, and what the page shows. `test/looping.mjs` times ten rounds at the speakers while the page is busy, and `test/finale.mjs` lets a loop run the crowd out |
 | At the count | Page tests read back the figures, the cards and the picture. `test/graphics.mjs` restarts Chromium's graphics, and compares every pixel a second after they're back. `saves.tests` plays, reloads and closes several tabs, and `test/storage.mjs` tries the real audio thread, and a browser that refuses storage. `slow/million.mjs` plays the whole million in real time, and is run by hand |
 
@@ -111,13 +111,19 @@ None of these rules relies on a check at run time. Nothing checks that the timbe
 ## Limits
 
 - A reload forgets the phrase.
+- A slow phrase that ends on a held note may lose its first knock after the first round. At the join, that gate counts as joining the held one, and waits for a beat.
+- The loop's very first knock is softer if it starts under your notes.
+- A quick tune, or a loop that changes chord quickly, is softer than the figures above, which are for steady notes.
+- A slow press on one of the loop's bridges is often silent. It shuts out the loop, and may end before anyone steps on for you.
 - A bridge needs up to a thirtieth of a second to clear, and as much as 35 milliseconds at under 1.4 a second. If you take it from the loop in that time, or the loop reopens it, the first beat is missed. So a short tap at a slow pace, on a bridge where the loop is playing a note, often lets nobody through.
 - A reload, or a closed tab, may send back those who stepped on after the last frame.
 - A gate that joins others waits for its beat, so a short tap at a slow pace may let nobody through.
 - Everyone walks faster as the pace rises, even on a bridge whose gate is shut, and drawn figures may overlap in a thick stream. The last pilgrim always strolls.
 - An early press that's held or propped sends the last pilgrim once the rest have landed.
+- If you click the page, leave it for the address bar, and come back to a button with Tab, Space still props until Tab is pressed in the page.
 - The keyboard sets whole semitones, and its keys go by position. On a keyboard that isn't QWERTY, the gates are the first eight keys of the middle row, whatever their letters, and R and P go by position too.
 - A browser has no lock on its storage. If two tabs save within a few milliseconds, the device may keep the lower count until the next step. A browser that's killed may lose its last minute of saves.
+- **Begin again** in any tab clears the device's count, even one that's further on. A step in a tab from an earlier journey may bring that journey's count back.
 - A tab that the browser duplicates or restores is taken for a reloaded one, and keeps its own count.
 - The limiter roughens any peak that it rounds off, so don't raise the level. Searches for the worst run of chords and paces, timed to a few milliseconds, reached 0.83 before it with one player, and 1.05 with two.
 
