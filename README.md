@@ -94,7 +94,7 @@ The compiler checks that only `speakers` and `performance` use the browser's sou
 | At the instrument's samples | In Chromium, each sample that reaches the speakers is the instrument's plus its echo, and nothing else, as long as that's under 0.9. `test/listen.mjs` counts each gate's pulses there, and compares them with the tally. `test/silence.mjs` tries a browser that has no sound, or pauses it |
 | At the limiter's curve | `test/limiter.mjs` sends sound of every loudness to the speakers in Chromium, and checks each sample. `speakers.tests` tries a duet that would reach 1.037, and comes out at 0.954 |
 | At the level, which the limiter would hide if it were raised | These measure it before the limiter, where it has to stay under 1. `speakers.tests` works out the echo for every chord at each half octave, for drawn phrases, alone and over drawn loops, for a loop that starts and stops under a chord, and for the loudest chords and changes of chord that are known. `test/loudness.mjs` hears the loudest chord in Chromium, at 0.72, and then slides another over a loop of it |
-| At the touch that the page sends | Page tests try the controls, with long runs of presses, on the page's own silent clock. They check that the gauge, the pace keys and "Pace held" open no gate. `controls.tests` presses Space after drawn runs of clicks, taps and Tabs, `keyboard.tests` taps every button beside another finger, and `gauge.tests` draws runs of three fingers. Touch has only been emulated. On the audio thread, `test/interruptions.mjs` tries a quick tap, a hidden tab and a reload, and `test/finale.mjs` that the last footfall takes a press of its own, even if the page is busy |
+| At the touch that the page sends | Page tests try the controls, with long runs of presses, on the page's own silent clock. They check that the gauge, the pace keys and "Pace held" open no gate. `controls.tests` presses Space after drawn runs of clicks, taps and Tabs, `keyboard.tests` taps every button beside another finger, and `gauge.tests` draws runs of three fingers. `test/fingers.mjs` lands and lifts several together. Touch has only been emulated. On the audio thread, `test/interruptions.mjs` tries a quick tap, a hidden tab and a reload, and `test/finale.mjs` that the last footfall takes a press of its own, even if the page is busy |
 | At the commands that the page sends the looper | `looper.tests` times the loop's footfalls, alone and under a second player. `loop_deck.tests` tries the buttons, everything that stops the loop, and what the page shows. `test/looping.mjs` times ten rounds at the speakers while the page is busy, and `test/finale.mjs` lets a loop run the crowd out |
 | At the count | Page tests read back the figures, the cards and the picture. `test/graphics.mjs` restarts Chromium's graphics, and compares every pixel a second after they're back. `saves.tests` plays, reloads and closes several tabs, and `test/storage.mjs` tries the real audio thread, and a browser that refuses storage. `slow/million.mjs` plays the whole million in real time, and is run by hand |
 
