@@ -120,7 +120,6 @@ None of these rules relies on a check at run time. Nothing checks that the timbe
 - A gate that joins others waits for its beat, so a short tap at a slow pace may let nobody through.
 - Everyone walks faster as the pace rises, even on a bridge whose gate is shut, and drawn figures may overlap in a thick stream. The last pilgrim always strolls.
 - An early press that's held or propped sends the last pilgrim once the rest have landed.
-- If you click the page, leave it for the address bar, and come back to a button with Tab, Space still props until Tab is pressed in the page.
 - The keyboard sets whole semitones, and its keys go by position. On a keyboard that isn't QWERTY, the gates are the first eight keys of the middle row, whatever their letters, and R and P go by position too.
 - A browser has no lock on its storage. If two tabs save within a few milliseconds, the device may keep the lower count until the next step. A browser that's killed may lose its last minute of saves.
 - **Begin again** in any tab clears the device's count, even one that's further on. A step in a tab from an earlier journey may bring that journey's count back.
@@ -136,7 +135,7 @@ None of these rules relies on a check at run time. Nothing checks that the timbe
 - No two of your pilgrims tread alike, and at a walk they differ by up to 5 dB, with or without a loop. The loop's all tread alike, or a slow phrase would be louder in one round than in another.
 - A shut bridge keeps the pace of the player who last used it, until the loop stops.
 - **Record** and **Play loop** act as they go down, so that a finger can press one while others hold keys. **Play loop** is disabled whenever it would do nothing.
-- While another finger is down, **Prop open** acts as it's touched, so that all of the fingers can lift together. The remaining buttons wait for the finger to lift, and do nothing if it has slid off.
+- While another finger is down, **Prop open** acts as it's touched, so that all of the fingers can lift together. The other buttons, apart from the keys and the loop's, wait for the finger to lift, and do nothing if it has slid off.
 - While the loop rests and you have no gate open, there's no caption.
 - The gates shut when one pilgrim is left, so that the last footfall takes a press of its own. They also shut when the tab is hidden.
 - A finger that's dragged up from a key gets to the picture as it crosses the edge. It doesn't take a held pace from a finger on the gauge. The mouse neither takes the pace from a finger nor loses it to one.

@@ -11,13 +11,19 @@ import ./tuning { Gate }
 // A click leaves the focus on its button too, and Enter and Tab go on from there.
 var is_focus_by_keyboard = true
 
+// What had the focus when the window was last left.
+var left_on: Element? = none
+
 // Whether the press of Space that's down has been spent on the props.
 var has_space_propped = false
 
 // This hears a press first, since some handlers keep theirs from the rest of the page.
 pub fn watch_the_focus() {
   document.on_pointerdown(_ => @is_focus_by_keyboard = false, capture: true)
-  window.on_blur(_ => @has_space_propped = false)
+  window.on_blur(_ => {
+    @left_on = document.active_element
+    @has_space_propped = false
+  })
 }
 
 fn is_space_for_a_button() -> Bool {
@@ -83,6 +89,14 @@ pub fn key_up(event: KeyEvent) {
   if event.key == " " {
     if @has_space_propped or not is_space_for_a_button() { event.prevent_default() }
     @has_space_propped = false
+  }
+
+  // A Tab from the address bar is heard only as it comes up. So is one that switched windows, but
+  // that leaves the focus where it was.
+  if event.key == "Tab"
+      and document.active_element != @left_on
+      and not page.exists("dialog[open]") {
+    @is_focus_by_keyboard = true
   }
 
   // A Mac doesn't report the keys that were let go while Command was down.

@@ -254,3 +254,17 @@ test "Enter presses the button that was last clicked, and Tab goes on from it" {
   tab.press("tab")
   expect tab.is_focused("Prop open")
 }
+
+// Tab goes down before the click here, so that on the way back the page hears only its coming up.
+test "a Tab from outside the page moves to a button, unless it only switched windows" {
+  is_from_the_address_bar = each(true, false)
+  tab = open_with_arrived(0)
+  tab.click("Begin")
+  tab.key_down("tab")
+  tab.click("Record")
+  tab.hide()
+  tab.show()
+  if is_from_the_address_bar { tab.focus("Listen") }
+  tab.key_up("tab")
+  expect changed_by_space(tab) == [if is_from_the_address_bar { "Listen" } else { "Prop open" }]
+}
