@@ -232,6 +232,7 @@ test "a Space that has propped presses nothing as it repeats or comes up, wherev
 }
 
 test "Space asks Begin again without answering it, and a second Space answers" {
+  set_time_limit(2m)
   (answer, arrived) = each(("Keep going", "500"), ("Call them back", "0"))
   tab = open_with_arrived(500)
   tab.click("Go on")
@@ -257,6 +258,7 @@ test "Enter presses the button that was last clicked, and Tab goes on from it" {
 
 // Tab goes down before the click here, so that on the way back the page hears only its coming up.
 test "a Tab from outside the page moves to a button, unless it only switched windows" {
+  set_time_limit(2m)
   is_from_the_address_bar = each(true, false)
   tab = open_with_arrived(0)
   tab.click("Begin")

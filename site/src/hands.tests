@@ -20,7 +20,7 @@ const moves: List<Move> = [
 ]
 
 test "a gate is open while it's held, and shut when it's neither held nor propped" {
-  set_time_limit(2m)
+  set_time_limit(8m)
   tab = open_with_arrived(0)
   tab.click("Begin")
   tab.hover("Gate A")

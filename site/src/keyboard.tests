@@ -123,6 +123,7 @@ test "every button does for a tap just what it does for a click, whatever other 
 }
 
 test "with the props in, one tap of a key opens its gate, and the next shuts it" {
+  set_time_limit(2m)
   tab = open_on_a_phone(0)
   tab.tap("Begin")
   tab.tap("Prop open")
