@@ -110,6 +110,8 @@ None of these rules relies on a check at run time. Nothing checks that the timbe
 
 ## Limits
 
+- A finger on a key before Begin starts the page, but a long first press may be silent.
+- A pointer that moves over the Begin again question still sets a free pace.
 - A reload forgets the phrase.
 - A slow phrase that ends on a held note may lose its first knock after the first round. At the join, that gate counts as joining the held one, and waits for a beat.
 - The loop's very first knock is softer if it starts under your notes.
