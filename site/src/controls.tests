@@ -270,3 +270,30 @@ test "a Tab from outside the page moves to a button, unless it only switched win
   tab.key_up("tab")
   expect changed_by_space(tab) == [if is_from_the_address_bar { "Listen" } else { "Prop open" }]
 }
+
+test "the right mouse button opens no gate, records nothing, and neither holds nor frees the pace" {
+  set_time_limit(2m)
+  tab = open_with_arrived(0)
+  tab.click("Begin")
+  for target in ["Gate A", css(".screen"), css("#gauge"), "Record"] {
+    tab.right_click(target)
+    wait(200ms)
+    expect lit_keys(tab) == "" and not tab.is_visible("Pace held")
+    expect readout(tab) == ["No phrase yet"] and tally(tab) == ["1,000,000", "0", "0"]
+  }
+
+  tab.point_at(css(".screen"), 430.0, height_of_octave(tab, 1))
+  tab.press("pageup")
+  tab.right_click(css("#gauge"))
+  tab.right_click(css(".screen"))
+  expect tab.is_visible("Pace held") and rates(tab)[0] == "4"
+}
+
+test "a pointer that moves over the Begin again question still sets a free pace" {
+  tab = open_with_arrived(500)
+  tab.click("Go on")
+  tab.click("Begin again")
+  expect rates(tab)[0] == "2"
+  tab.hover("Keep going")
+  expect is_asking(tab) and rates(tab)[0] != "2"
+}

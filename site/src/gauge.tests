@@ -219,3 +219,10 @@ test "the mouse sets the pace whatever fingers are on the picture, and takes it 
   Pointer.mouse.drag(tab, 600.0, height_of_octave(tab, 5))
   expect rates(tab)[0] == "32"
 }
+
+test "the gauge shows until one pilgrim is left" {
+  (arrived, is_shown) = each((999_998, true), (999_999, false))
+  tab = open_with_arrived(arrived)
+  tab.click("Go on")
+  expect tab.is_visible(css("#gauge")) == is_shown
+}

@@ -359,3 +359,20 @@ test "the loop's last footfall, which stops it, is as soft as its others" {
   expect instrument.looper.mode == :stopped
   expect 1.0 < least and most < 6.0
 }
+
+test "a chord that comes in as the loop stops treads softly for a moment" {
+  var instrument = playing([:a, :d, :g], 12_800)
+  instrument.command(:record)
+  _ = record_stereo(edit instrument, 375 * tick_samples)
+  instrument.command(:record)
+  instrument.play(Touch { gates: [:k], pace: 12_800 })
+  _ = record_stereo(edit instrument, 376 * tick_samples)
+  instrument.command(:play)
+  instrument.play(Touch { gates: [:s, :f, :h], pace: 12_800 })
+  for (ticks, peak) in [(5, "0.060"), (369, "0.332")] {
+    sound = record_stereo(edit instrument, ticks * tick_samples)
+    expect sound.map(sample => F64(sample).abs()).max()?.to_fixed(3) == peak
+  }
+
+  expect everyone - instrument.pilgrimage.waiting == 1745
+}

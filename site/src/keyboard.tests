@@ -178,3 +178,10 @@ test "a finger that's on a key throughout Begin again opens no gate as it lifts"
   wait(300ms)
   expect tally(tab) == ["1,000,000", "0", "0"] and tab.is_visible("Begin")
 }
+
+test "a finger on a key before Begin starts the page" {
+  tab = open_on_a_phone(0)
+  expect tab.is_disabled("Gate A")
+  tab.finger_down(css(".keys"), 20.0, 20.0)
+  expect tab.is_enabled("Gate A") and lit_keys(tab) == "A"
+}

@@ -1,0 +1,25 @@
+import test_tabs
+import ./helpers { NoSpeakers, open_with_arrived, raise_octaves, subtitle }
+import ./speakers { Speakers }
+
+with test_tabs, Speakers = NoSpeakers {}
+
+test "the caption names the rougher chords too" {
+  (keys, caption) = each(
+    ("s h", "27 against 40: a wolf fifth"),
+    ("f j", "32 against 45: a tritone"),
+    ("s f h", "27 against 32 against 40: a minor chord"),
+  )
+  tab = open_with_arrived(0)
+  tab.click("Begin")
+  raise_octaves(tab, 7)
+  for key in keys.words() { tab.key_down(key) }
+  expect subtitle(tab)[0] == caption
+}
+
+test "the page says how to open a gate until 5,000 have arrived" {
+  (arrived, caption) = each((4999, "Hold a key to open its gate."), (5000, ""))
+  tab = open_with_arrived(arrived)
+  tab.click("Go on")
+  expect (subtitle(tab).first() else "") == caption
+}
