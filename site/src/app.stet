@@ -4,7 +4,7 @@ import ./gauge { Gauge }
 import ./keyboard { Keyboard }
 import ./cards { TitleCards }
 import ./controls
-import ./hands
+import ./pacing
 import ./performance
 import ./picture { Picture }
 import ./saves
@@ -38,7 +38,7 @@ view Page() {
   >
     <div
       class="screen"
-      class.is-pace-held={hands.is_pace_held}
+      class.is-pace-held={pacing.is_held}
       on.pointerdown={controls.press_picture(event)}
       on.pointermove={}
       on.contextmenu.prevent={}

@@ -4,6 +4,7 @@ import page
 import widgets/dialog
 import ./hands { Holder }
 import ./looper { Command }
+import ./pacing { Spot }
 import ./performance
 import ./scenery/stage { Stage }
 import ./tuning { Gate }
@@ -60,10 +61,10 @@ pub fn key_down(event: KeyEvent) {
     }
   } else {
     match event.key {
-      "ArrowUp" => hands.step(1)
-      "ArrowDown" => hands.step(-1)
-      "PageUp" => hands.step(12)
-      "PageDown" => hands.step(-12)
+      "ArrowUp" => pacing.step(1)
+      "ArrowDown" => pacing.step(-1)
+      "PageUp" => pacing.step(12)
+      "PageDown" => pacing.step(-12)
       " " if event.repeat => {}
       " " if is_space_for_a_button() => return
       " " => {
@@ -109,45 +110,35 @@ pub fn pointer_down(event: PointerEvent, gate: Gate) {
   if event.button == 0 { press(:pointer(event.id), gate) }
 }
 
-// A drag of the gauge sets the pace wherever it strays. Any other pointer sets a pace that's free,
-// and only on the picture, so that fingers can play a tune on the keys.
 pub fn slide(event: PointerEvent) {
-  claim if old hands.is_pace_held and not old hands.on_the_gauge.has(:pointer(event.id)) {
-    hands.is_pace_held and identical(hands.setting, old hands.setting)
+  spec grip = (old pacing.pointers).get(event.id)?.grip
+  spec is_as_it_was =
+    pacing.is_held == old pacing.is_held and identical(pacing.setting, old pacing.setting)
+  claim if old pacing.is_held and grip != :gauge { is_as_it_was }
+  claim if grip == :overtaken { is_as_it_was }
+
+  pacing.move(event.id, event.touch, () => spot_of(event))
+}
+
+fn spot_of(event: PointerEvent) -> Spot? {
+  (screen, gauge) = (try page.rect(".screen"), try page.rect("#gauge"))
+  Spot {
+    height: 1.0 - (event.client_y - gauge.y) / gauge.height,
+    is_on_the_picture: performance.has_begun and event.client_y < screen.y + screen.height,
   }
-
-  claim if old hands.overtaken.has(:pointer(event.id)) {
-    hands.is_pace_held == old hands.is_pace_held and identical(hands.setting, old hands.setting)
-  }
-
-  pointer = Holder.pointer(event.id)
-  if hands.overtaken.has(pointer) { return }
-
-  screen = page.rect(".screen") else return
-  gauge = page.rect("#gauge") else return
-  height = 1.0 - (event.client_y - gauge.y) / gauge.height
-  if hands.on_the_gauge.has(pointer) {
-    hands.hold_at(height)
-  } else if performance.has_begun and event.client_y < screen.y + screen.height {
-    hands.slide_to(height)
-  } else {
-    return hands.leave_the_picture(pointer)
-  }
-
-  if event.touch { hands.move_on_the_picture(pointer) }
 }
 
 // The gauge lies on the picture, which would take this press for one on a bridge.
 pub fn press_gauge(event: PointerEvent) {
   event.stop_propagation()
-  if event.button == 0 { hands.grip_gauge(:pointer(event.id)) }
+  if event.button == 0 { pacing.grip_gauge(event.id, event.touch) }
   slide(event)
 }
 
 // A press on the picture frees the pace. It holds the nearest bridge's gate, unless it has come to
 // bend a note that's already sounding.
 pub fn press_picture(event: PointerEvent) {
-  if event.button == 0 { hands.free_pace() }
+  if event.button == 0 { pacing.free() }
   if not performance.has_begun { return }
   slide(event)
   if hands.open_gates.is_empty() or hands.is_guided {
@@ -156,7 +147,19 @@ pub fn press_picture(event: PointerEvent) {
   }
 }
 
-pub fn pointer_up(event: PointerEvent) { hands.release(:pointer(event.id)) }
+pub fn pointer_up(event: PointerEvent) {
+  hands.release(:pointer(event.id))
+  pacing.forget(event.id)
+}
+
+// A key or a button that's let go in another window is never reported.
+task let_go_on_leaving {
+  loop {
+    await Window.wait_for(["blur"])
+    hands.release_all()
+    pacing.forget_every_pointer()
+  }
+}
 
 // Enter or a screen reader clicks without holding, and that counts as the quickest tap.
 pub fn click(event: PointerEvent, gate: Gate) {

@@ -1,8 +1,8 @@
 // The scale up the side of the picture, which shows the dial and sets it.
 import ./controls
 import ./dial
-import ./hands
 import ./harmony { Register }
+import ./pacing
 import ./performance
 import ./tuning { Gate, rate_text }
 
@@ -16,8 +16,8 @@ pub view Gauge() {
     aria-orientation="vertical"
     aria-valuemin="0"
     aria-valuemax={dial.top}
-    aria-valuenow={hands.setting.round()}
-    aria-valuetext="{rate_text(Gate.a.rate(hands.touch.pace))} a second at the first gate"
+    aria-valuenow={pacing.setting.round()}
+    aria-valuetext="{rate_text(Gate.a.rate(pacing.pace))} a second at the first gate"
     on.pointerdown={controls.press_gauge(event)}
     // Having this handler keeps the drag going when the pointer strays off the gauge.
     on.pointermove={}
@@ -30,8 +30,8 @@ pub view Gauge() {
         {register.label}
       </span>
     }
-    <span class="level" style.height="{percent(hands.setting)}%"></span>
-    <span class="needle" style.bottom="{percent(hands.setting)}%"></span>
+    <span class="level" style.height="{percent(pacing.setting)}%"></span>
+    <span class="needle" style.bottom="{percent(pacing.setting)}%"></span>
   </div>
 }
 

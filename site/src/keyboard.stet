@@ -2,6 +2,7 @@
 import ./controls
 import ./hands
 import ./loop_deck { LoopDeck }
+import ./pacing
 import ./performance
 import ./pilgrimage { everyone }
 import ./recital
@@ -32,7 +33,7 @@ pub view Keyboard() {
 view Key(gate: Gate) {
   letter = gate.name.upper_ascii()
   is_looped = performance.looped_gates.has(gate) and not hands.open_gates.has(gate)
-  pace = if is_looped { performance.latest.by_loop.pace } else { hands.touch.pace }
+  pace = if is_looped { performance.latest.by_loop.pace } else { pacing.pace }
 
   <button
     class="key"
@@ -64,8 +65,8 @@ view Tally() {
 view Buttons() {
   <div class="buttons">
     <div class="held-pace">
-      if hands.is_pace_held {
-        <button title="Let the pace follow the pointer again" on.click={hands.free_pace()}>
+      if pacing.is_held {
+        <button title="Let the pace follow the pointer again" on.click={pacing.free()}>
           "Pace held"
         </button>
       }

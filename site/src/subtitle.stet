@@ -2,6 +2,7 @@
 import ./controls
 import ./hands
 import ./harmony { describe }
+import ./pacing
 import ./performance
 import ./recital
 
@@ -14,18 +15,14 @@ pub view Subtitle() {
   if not performance.has_begun {
     <Invitation/>
   } else if performance.latest.waiting > 1 {
-    description = describe(hands.open_gates, hands.touch.pace, is_pace_held: hands.is_pace_held)
+    description = describe(hands.open_gates, pacing.pace, is_pace_held: pacing.is_held)
     if description is some(sound) {
       hint = if hands.is_guided { "Open any gate to take over." } else { sound.hint }
       <Lines headline={sound.headline} hint={hint}/>
     } else if performance.progress.mode == :playing {
       <LoopLines/>
     } else if performance.latest.arrived < practiced and not hands.is_guided {
-      how = if hands.is_pace_held {
-        "set the pace on the gauge"
-      } else {
-        "slide slowly up the picture"
-      }
+      how = if pacing.is_held { "set the pace on the gauge" } else { "slide slowly up the picture" }
       <Lines headline="Hold a key to open its gate." hint="Try A and G together, and {how}."/>
     }
   }
