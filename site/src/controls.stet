@@ -6,6 +6,7 @@ import ./hands { Holder }
 import ./looper { Command }
 import ./pacing { Spot }
 import ./performance
+import ./recital
 import ./scenery/stage { Stage }
 import ./tuning { Gate }
 
@@ -141,7 +142,7 @@ pub fn press_picture(event: PointerEvent) {
   if event.button == 0 { pacing.free() }
   if not performance.has_begun { return }
   slide(event)
-  if hands.open_gates.is_empty() or hands.is_guided {
+  if hands.open_gates.is_empty() or recital.is_playing {
     stage = Stage { width: event.width, height: event.height }
     pointer_down(event, stage.nearest_gate(event.x, event.y))
   }
@@ -175,7 +176,7 @@ pub fn click(event: PointerEvent, gate: Gate) {
 fn work_the_loop(command: Command) {
   if not performance.can_record { return }
   performance.wake()
-  if hands.is_guided and (command == :record or performance.can_loop) { hands.shut_gates() }
+  if recital.is_playing and (command == :record or performance.can_loop) { hands.shut_gates() }
   performance.send(command)
 }
 
@@ -187,6 +188,14 @@ pub fn press_loop_button(event: PointerEvent, command: Command) {
 pub fn click_loop_button(event: PointerEvent, command: Command) {
   performance.wake()
   if event.click_count == 0 { work_the_loop(command) }
+}
+
+pub fn toggle_recital() {
+  performance.wake()
+  performance.send(:stop)
+  if recital.is_playing { return hands.shut_gates() }
+  hands.rest()
+  recital.start()
 }
 
 pub action ask_to_begin_again() {

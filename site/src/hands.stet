@@ -1,7 +1,7 @@
 // Which gates the player has open.
 import ./instrument { Touch }
 import ./pacing
-import ./score { Cue }
+import ./recital
 import ./tuning { Gate }
 
 pub type Holder = key(Gate) | pointer(id: Int) | click
@@ -15,15 +15,11 @@ var propped = Set<Gate>()
 // A gate stays open until the instrument has noticed it, so that even the quickest tap counts.
 var unheard = Set<Gate>()
 
-// While a recital is playing, it chooses the gates and sets the dial.
-pub var is_guided = false
-var guided: List<Gate> = []
-
 // This is true once the crowd's gates have been shut, so that any that's open was opened since.
 var is_for_the_last = false
 
-pub live open_gates = if @is_guided {
-  @guided
+pub live open_gates = if recital.is_playing {
+  recital.gates
 } else {
   Gate.all.filter(gate => is_held(gate) or @propped.has(gate))
 }
@@ -37,7 +33,7 @@ pub live touch = Touch {
 fn is_held(gate: Gate) -> Bool { @held.any((_, other) => other == gate) }
 
 pub fn press(holder: Holder, gate: Gate) {
-  @is_guided = false
+  recital.stop()
   if @propped.has(gate) {
     @propped.swap_remove(gate)
     @held.retain((_, other) => other != gate)
@@ -63,7 +59,7 @@ pub fn toggle_propping() {
 }
 
 pub fn shut_gates() {
-  @is_guided = false
+  recital.stop()
   @held = Map()
   @propped = Set()
   @unheard = Set()
@@ -79,19 +75,9 @@ pub fn reset() {
   @is_for_the_last = false
 }
 
-fn rest() {
+// Shuts the gates, takes the props out, and goes back to a free walking pace.
+pub fn rest() {
   shut_gates()
   @is_propping = false
   pacing.reset()
-}
-
-pub fn begin_guiding() {
-  rest()
-  @is_guided = true
-  @guided = []
-}
-
-pub fn guide(cue: Cue) {
-  @guided = cue.gates
-  pacing.follow_recital(cue.setting)
 }

@@ -81,9 +81,9 @@ view Buttons() {
       <span class="shortcut-hint" aria-hidden="true">"space"</span>
     </button>
     <button
-      aria-pressed={hands.is_guided}
-      disabled={not recital.can_play}
-      on.click={recital.toggle()}
+      aria-pressed={recital.is_playing}
+      disabled={not performance.can_play_recital}
+      on.click={controls.toggle_recital()}
     >
       "Listen"
     </button>

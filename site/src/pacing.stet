@@ -1,6 +1,6 @@
 // The player's pace, and who may set it.
 import ./dial
-import ./hands
+import ./recital
 
 // Two pilgrims a second.
 const walking = 12.0
@@ -65,7 +65,7 @@ pub fn step(semitones: Int) { choose(dial.stepped(@setting, semitones), holds: t
 
 // The player has no say during the recital.
 fn choose(chosen: F64, holds: Bool) {
-  if hands.is_guided { return }
+  if recital.is_playing { return }
   @setting = chosen
   @is_held = holds
 }

@@ -27,6 +27,7 @@ var kept_phrase = Phrase()
 var unsent: List<Command> = []
 
 // The last footfall is left to the player.
+pub live can_play_recital = @latest.waiting > 1
 pub live can_record = @has_begun and @latest.waiting > 1
 pub live can_loop = @can_record and @progress.length > 0 and not @progress.mode.is_record_on()
 

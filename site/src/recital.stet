@@ -1,26 +1,30 @@
-// Plays the score in place of the player's hands. It spends real pilgrims.
-import ./hands
-import ./performance
+// The recital, which Listen starts. It plays the score in place of the player's hands, and spends
+// real pilgrims.
+import ./pacing
 import ./score
+import ./tuning { Gate }
 
-// The last footfall is left to the player.
-pub live can_play = performance.latest.waiting > 1
+// While it's playing, it chooses the gates and sets the pace.
+pub var is_playing = false
+pub var gates: List<Gate> = []
 
-pub fn toggle() {
-  performance.wake()
-  performance.send(:stop)
-  if hands.is_guided { hands.shut_gates() } else { hands.begin_guiding() }
+pub fn start() {
+  @is_playing = true
+  @gates = []
 }
 
-task follow_score {
-  run while hands.is_guided
+pub fn stop() { @is_playing = false }
 
-  start = await Window.next_frame()
-  var now = start
-  while score.cue_at((now - start) / 1000.0) is some(cue) {
-    hands.guide(cue)
+task follow_score {
+  run while @is_playing
+
+  first_frame = await Window.next_frame()
+  var now = first_frame
+  while score.cue_at((now - first_frame) / 1000.0) is some(cue) {
+    @gates = cue.gates
+    pacing.follow_recital(cue.setting)
     now = await Window.next_frame()
   }
 
-  hands.shut_gates()
+  stop()
 }

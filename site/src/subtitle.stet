@@ -17,11 +17,11 @@ pub view Subtitle() {
   } else if performance.latest.waiting > 1 {
     description = describe(hands.open_gates, pacing.pace, is_pace_held: pacing.is_held)
     if description is some(sound) {
-      hint = if hands.is_guided { "Open any gate to take over." } else { sound.hint }
+      hint = if recital.is_playing { "Open any gate to take over." } else { sound.hint }
       <Lines headline={sound.headline} hint={hint}/>
     } else if performance.progress.mode == :playing {
       <LoopLines/>
-    } else if performance.latest.arrived < practiced and not hands.is_guided {
+    } else if performance.latest.arrived < practiced and not recital.is_playing {
       how = if pacing.is_held { "set the pace on the gauge" } else { "slide slowly up the picture" }
       <Lines headline="Hold a key to open its gate." hint="Try A and G together, and {how}."/>
     }
@@ -51,10 +51,10 @@ view Invitation() {
         if performance.latest.arrived == 0 { "Begin" } else { "Go on" }
       </button>
       <button
-        disabled={not recital.can_play}
+        disabled={not performance.can_play_recital}
         on.click={
           controls.begin()
-          recital.toggle()
+          controls.toggle_recital()
         }
       >
         "Listen first"
