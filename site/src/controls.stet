@@ -107,8 +107,30 @@ pub fn key_up(event: KeyEvent) {
   }
 }
 
-pub fn pointer_down(event: PointerEvent, gate: Gate) {
-  if event.button == 0 { press(:pointer(event.id), gate) }
+// What the keys on the screen, the bridges and the loop's buttons do. These act as they go down, so
+// that they can be played in time.
+pub type Deed = open_gate(Gate) | command_loop(Command)
+
+fn carry_out(deed: Deed, holder: Holder) {
+  match deed {
+    :open_gate(gate) => press(holder, gate)
+    :command_loop(command) => work_the_loop(command)
+  }
+}
+
+pub fn pointer_down(event: PointerEvent, deed: Deed) {
+  if event.button == 0 { carry_out(deed, :pointer(event.id)) }
+}
+
+// A pointer has acted by the time that it clicks. Enter or a screen reader clicks without holding,
+// and that counts as the quickest tap.
+pub fn click(event: PointerEvent, deed: Deed) {
+  // If the sound has been suspended, a finger can only resume it as it lifts.
+  performance.wake()
+  if event.click_count == 0 {
+    carry_out(deed, :click)
+    hands.release(:click)
+  }
 }
 
 pub fn slide(event: PointerEvent) {
@@ -144,7 +166,7 @@ pub fn press_picture(event: PointerEvent) {
   slide(event)
   if hands.open_gates.is_empty() or recital.is_playing {
     stage = Stage { width: event.width, height: event.height }
-    pointer_down(event, stage.nearest_gate(event.x, event.y))
+    pointer_down(event, :open_gate(stage.nearest_gate(event.x, event.y)))
   }
 }
 
@@ -162,32 +184,12 @@ task let_go_on_leaving {
   }
 }
 
-// Enter or a screen reader clicks without holding, and that counts as the quickest tap.
-pub fn click(event: PointerEvent, gate: Gate) {
-  // If the sound has been suspended, a finger can only resume it as it lifts.
-  performance.wake()
-  if event.click_count == 0 {
-    press(:click, gate)
-    hands.release(:click)
-  }
-}
-
 // The looper may be a moment ahead of the page, so it's left to decide what a press means.
 fn work_the_loop(command: Command) {
   if not performance.can_record { return }
   performance.wake()
   if recital.is_playing and (command == :record or performance.can_loop) { hands.shut_gates() }
   performance.send(command)
-}
-
-// These buttons act as they go down, since a finger makes no click while others are on the keys.
-pub fn press_loop_button(event: PointerEvent, command: Command) {
-  if event.button == 0 { work_the_loop(command) }
-}
-
-pub fn click_loop_button(event: PointerEvent, command: Command) {
-  performance.wake()
-  if event.click_count == 0 { work_the_loop(command) }
 }
 
 pub fn toggle_recital() {

@@ -6,6 +6,7 @@ import ./pacing
 import ./performance
 import ./pilgrimage { everyone }
 import ./recital
+import ./taps { Timing }
 import ./tuning { Gate, rate_text }
 
 pub view Keyboard() {
@@ -40,12 +41,14 @@ view Key(gate: Gate) {
     class.is-looped={is_looped}
     aria-label="Gate {letter}"
     aria-pressed={hands.open_gates.has(gate)}
-    // A finger that's still down can't start a page's sound, so it has to tap Begin first.
+    // A finger that's still down can't start a page's sound, so this steers it to Begin. Chromium
+    // sends its press all the same, which starts the page and may be silent until it lifts.
     disabled={not performance.has_begun}
-    on.pointerdown={controls.pointer_down(event, gate)}
+    data-timing={Timing.on_press.name}
+    on.pointerdown={controls.pointer_down(event, :open_gate(gate))}
     // Having this handler keeps the gate held while the pointer is dragged off the key.
     on.pointermove={}
-    on.click={controls.click(event, gate)}
+    on.click={controls.click(event, :open_gate(gate))}
     on.contextmenu.prevent={}
   >
     <span class="ratio">{gate.ratio}</span>
@@ -75,6 +78,8 @@ view Buttons() {
       class="prop"
       aria-pressed={hands.is_propping}
       aria-keyshortcuts="Space"
+      // A player may lift all of their fingers together, so this can't wait for one to lift.
+      data-timing={Timing.early_click.name}
       on.click={hands.toggle_propping()}
     >
       "Prop open"

@@ -2,6 +2,7 @@
 import ./controls
 import ./looper { Command, Mode, Progress }
 import ./performance
+import ./taps { Timing }
 import ./tuning { ticks_per_second }
 
 pub view LoopDeck() {
@@ -32,8 +33,9 @@ view LoopButton(command: Command, label: Str, shortcut: Str, is_on: Bool, is_ena
     aria-pressed={is_on}
     aria-keyshortcuts={shortcut}
     disabled={not is_enabled}
-    on.pointerdown={controls.press_loop_button(event, command)}
-    on.click={controls.click_loop_button(event, command)}
+    data-timing={Timing.on_press.name}
+    on.pointerdown={controls.pointer_down(event, :command_loop(command))}
+    on.click={controls.click(event, :command_loop(command))}
   >
     {label}
     <span class="shortcut-hint" aria-hidden="true">{shortcut}</span>
