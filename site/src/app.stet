@@ -8,6 +8,7 @@ import ./pacing
 import ./performance
 import ./picture { Picture }
 import ./saves
+import ./space_bar
 import ./speakers { BrowserSpeakers, Speakers }
 import ./subtitle { Subtitle }
 import ./taps
@@ -27,7 +28,7 @@ view Page() {
     class="dark"
     tabindex="-1"
     on.mount={
-      controls.watch_the_focus()
+      space_bar.watch_the_focus()
       taps.listen()
     }
     on.keydown={controls.key_down(event)}

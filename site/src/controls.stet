@@ -1,5 +1,4 @@
 // What each key and each pointer does.
-import browser
 import page
 import widgets/dialog
 import ./hands { Holder }
@@ -8,30 +7,8 @@ import ./pacing { Spot }
 import ./performance
 import ./recital
 import ./scenery/stage { Stage }
+import ./space_bar
 import ./tuning { Gate }
-
-// A click leaves the focus on its button too, and Enter and Tab go on from there.
-var is_focus_by_keyboard = true
-
-// What had the focus when the window was last left.
-var left_on: Element? = none
-
-// Whether the press of Space that's down has been spent on the props.
-var has_space_propped = false
-
-// This hears a press first, since some handlers keep theirs from the rest of the page.
-pub fn watch_the_focus() {
-  document.on_pointerdown(_ => @is_focus_by_keyboard = false, capture: true)
-  window.on_blur(_ => {
-    @left_on = document.active_element
-    @has_space_propped = false
-  })
-}
-
-fn is_space_for_a_button() -> Bool {
-  page.exists("dialog button:focus")
-    or (@is_focus_by_keyboard and page.exists("button:focus:not(.key)"))
-}
 
 pub fn begin() {
   performance.wake()
@@ -66,18 +43,8 @@ pub fn key_down(event: KeyEvent) {
       "ArrowDown" => pacing.step(-1)
       "PageUp" => pacing.step(12)
       "PageDown" => pacing.step(-12)
-      " " if event.repeat => {}
-      " " if is_space_for_a_button() => return
-      " " => {
-        hands.toggle_propping()
-        @has_space_propped = true
-      }
-      "Tab" => {
-        @is_focus_by_keyboard = true
-        return
-      }
       "Escape" => performance.hush()
-      else => return
+      else => return space_bar.key_down(event)
     }
   }
 
@@ -86,20 +53,7 @@ pub fn key_down(event: KeyEvent) {
 
 pub fn key_up(event: KeyEvent) {
   if gate_of(event) is some(gate) { hands.release(:key(gate)) }
-
-  // Space clicks as it comes up, and the focus may have moved since it went down.
-  if event.key == " " {
-    if @has_space_propped or not is_space_for_a_button() { event.prevent_default() }
-    @has_space_propped = false
-  }
-
-  // A Tab from the address bar is heard only as it comes up. So is one that switched windows, but
-  // that leaves the focus where it was.
-  if event.key == "Tab"
-      and document.active_element != @left_on
-      and not page.exists("dialog[open]") {
-    @is_focus_by_keyboard = true
-  }
+  space_bar.key_up(event)
 
   // A Mac doesn't report the keys that were let go while Command was down.
   if event.key == "Meta" {

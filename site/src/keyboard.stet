@@ -45,6 +45,7 @@ view Key(gate: Gate) {
     // sends its press all the same, which starts the page and may be silent until it lifts.
     disabled={not performance.has_begun}
     data-timing={Timing.on_press.name}
+    data-space-props=""
     on.pointerdown={controls.pointer_down(event, :open_gate(gate))}
     // Having this handler keeps the gate held while the pointer is dragged off the key.
     on.pointermove={}
