@@ -18,12 +18,8 @@ pub type Balance {
   // While the loop is playing, each player goes by their own tread.
   by_hand: Tread = Tread {},
   by_loop: Tread = Tread {},
-  // Otherwise, every open gate counts. These three are as they were at the end of the last tick.
-  open: List<Gate> = [],
-  just_trodden: Int = 0,
-  has_loop_just_trodden: Bool = false,
-  // This counts as so many more open gates.
-  stir: F64 = 0.0,
+  // Otherwise, there's one for all of the bridges.
+  solo: SoloTread = SoloTread {},
 }
 
 pub fn Balance.new() -> Balance { Balance {} }
@@ -37,28 +33,16 @@ pub fn Balance.tick(edit self, pilgrimage: Pilgrimage, is_looping: Bool) {
   }
 
   @is_looping = is_looping
-  @by_hand = @by_hand.after(pilgrimage.by_hand)
+  @by_hand = @by_hand.after_beats(pilgrimage.by_hand)
 
   // A loop may start right on top of knocks that were as loud as a solo's.
   @by_loop = if is_looping {
-    @by_loop.after(pilgrimage.by_loop)
+    @by_loop.after_beats(pilgrimage.by_loop)
   } else {
     Tread { ringing: @by_hand.ringing }
   }
 
-  open = Gate.all.filter(gate => pilgrimage.is_open(gate))
-  @stir *= fading
-
-  // Once it stops, a solo's chord can land right on top of the loop's last knocks, so for a moment
-  // those count too.
-  if @has_loop_just_trodden or not pilgrimage.by_loop.gates.is_empty() {
-    @stir = max(@stir, changes(@open, open) * F64(@just_trodden))
-  }
-
-  trodden = Gate.all.filter(gate => not pilgrimage.bridge(gate).has_room())
-  @just_trodden = trodden.size
-  @has_loop_just_trodden = trodden.any(gate => pilgrimage.bridge(gate).sender == :looper)
-  @open = open
+  @solo.tick(pilgrimage)
 }
 
 // How heavily this player's pilgrims trod in that tick. One gate, with no loop, is 1. The more
@@ -75,19 +59,18 @@ pub fn Balance.loudness(self, player: Player) -> F64 {
     power >= 0.89
   }
 
-  if not @is_looping { return (F64(@open.size) + @stir).pow(-0.5) }
+  if not @is_looping { return @solo.loudness() }
   match player {
     :hands => hands_share(@by_hand.gates.size) * @by_hand.loudness()
     :looper => loop_share * @by_loop.loudness()
   }
 }
 
-// Over the loop, one note gives way by under half a dB, without which a duet can just clip. A
+// Over the loop, one note gives way by under half a dB, so that fewer duets reach the limiter. A
 // chord's knocks fall together, so it gives way until it peaks about as one note does.
 fn hands_share(gates: Size) -> F64 { 0.5 + 0.45 / F64(gates) }
 
-// What one player has been playing. It's given only that player's pulse, so the other can't move
-// it.
+// Some gates, and what has just been played on them.
 type Tread {
   gates: List<Gate> = [],
   // About how many of their knocks are still loud.
@@ -97,17 +80,42 @@ type Tread {
 }
   claim @gates.size <= 8 and 0.0 <= @ringing <= 8.0 and 0.0 <= @stir <= 64.0
 
-fn Tread.after(self, pulse: Pulse) -> Tread {
-  gates = Gate.all.filter(gate => pulse.gates.has(gate))
-  beats = gates.count(gate => pulse.phase(gate) <= gate.rate(pulse.pace))
-  Tread {
-    gates,
-    ringing: max(@ringing * fading, F64(beats)),
-    stir: max(@stir * fading, changes(@gates, gates) * @ringing),
-  }
+// One tick later, these gates are open and this many knocks are loud.
+fn Tread.after(self, take gates: List<Gate>, ringing: F64) -> Tread {
+  proved require gates.size <= 8 and 0.0 <= ringing <= 8.0
+
+  stir = max(@stir * fading, changes(@gates, gates) * @ringing)
+  Tread { gates, ringing, stir }
 }
 
-fn Tread.loudness(self) -> F64 { 1.0 / (F64(@gates.size) + @stir).sqrt() }
+fn Tread.gates_counted(self) -> F64 { F64(@gates.size) + @stir }
+
+fn Tread.loudness(self) -> F64 { 1.0 / @gates_counted().sqrt() }
+
+// A player's knocks are counted from their own beats, and then fade. Counting them on the bridges,
+// which are shared, would let the other player move this one's loudness.
+fn Tread.after_beats(self, pulse: Pulse) -> Tread {
+  gates = Gate.all.filter(gate => pulse.gates.has(gate))
+  beats = gates.count(gate => pulse.phase(gate) <= gate.rate(pulse.pace))
+  @after(gates, max(@ringing * fading, F64(beats)))
+}
+
+// Once the loop stops, a solo's chord can land right on top of its last knocks. So this follows
+// both players' gates, even while the loop is playing. Nobody's loudness goes by it then, so it can
+// count the knocks where they fall, as one for each bridge that has only just been stepped on.
+type SoloTread { tread: Tread = Tread {}, has_a_looped_knock: Bool = false }
+
+fn SoloTread.tick(edit self, pilgrimage: Pilgrimage) {
+  // With the loop out of the way, a change of chord softens nothing.
+  if not @has_a_looped_knock and pilgrimage.by_loop.gates.is_empty() { @tread.ringing = 0.0 }
+
+  trodden = Gate.all.filter(gate => not pilgrimage.bridge(gate).has_room())
+  @tread = @tread.after(Gate.all.filter(gate => pilgrimage.is_open(gate)), F64(trodden.size))
+  @has_a_looped_knock = trodden.any(gate => pilgrimage.bridge(gate).sender == :looper)
+}
+
+// `Tread.loudness` is the same but for its rounding, so using that would change a solo's samples.
+fn SoloTread.loudness(self) -> F64 { @tread.gates_counted().pow(-0.5) }
 
 fn changes(before: [Gate], after: [Gate]) -> F64 {
   F64(Gate.all.count(gate => before.has(gate) != after.has(gate)))
