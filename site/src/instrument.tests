@@ -131,7 +131,7 @@ test "two against three rises into a perfect fifth" {
   expect share_at(sound, 200) > 0.15 and share_at(sound, 300) > 0.15
 }
 
-test "every pace can be heard, and none clips" {
+test "every pace can be heard, and none reaches 0.72 before the echo" {
   gates = Gate.all[..each(1, 3, 8)]
   for octave in 0..=9 {
     var instrument = playing(gates, 100 << octave)
@@ -140,7 +140,7 @@ test "every pace can be heard, and none clips" {
   }
 }
 
-test "no change of chord or pace clips" (moves: List<(List<Gate>, Pace, u8)>) {
+test "no change of chord or pace reaches 0.72 before the echo" (moves: List<(List<Gate>, Pace, u8)>) {
   var instrument = Instrument(Pilgrimage())
   for (chosen, pace, length) in moves {
     instrument.play(Touch { gates: Gate.all.filter(gate => chosen.has(gate)), pace })
