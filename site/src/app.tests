@@ -1,5 +1,5 @@
 import test_tabs { css, wait }
-import ./helpers { NoSpeakers, lit_keys, open_with_arrived, raise_octaves, rates, tally }
+import ./helpers { NoSpeakers, begun, lit_keys, open_with_arrived, raise_octaves, rates, tally }
 
 with test_tabs, Speakers = NoSpeakers {}
 
@@ -66,8 +66,7 @@ test "Space props open what's held, and then each press opens or shuts a gate" {
 }
 
 test "Space props open a gate that the mouse is holding" {
-  tab = open_with_arrived(0)
-  tab.click("Begin")
+  tab = begun()
   tab.hover("Gate A")
   tab.pointer_down()
   tab.press("space")

@@ -1,7 +1,7 @@
 import test_tabs { BoundingBox, css, wait }
 import ./helpers {
-  NoSpeakers, height_of_octave, is_asking, lit_keys, open_with_arrived, rates, readout, subtitle,
-  tally,
+  NoSpeakers, Pointer, begun, height_of_octave, is_asking, lit_keys, open_on_a_phone,
+  open_with_arrived, rates, readout, subtitle, tally,
 }
 import ./speakers { Speakers }
 
@@ -14,13 +14,13 @@ test "sliding up turns two against three into a fifth, and sliding down turns it
   expect subtitle(tab)
     == ["2 against 3: footsteps", "Slide upward, and it becomes a perfect fifth."]
 
-  tab.point_at(css(".screen"), 100.0, height_of_octave(tab, 8))
+  Pointer.mouse.move_to(tab, 100.0, 8)
   expect subtitle(tab)[0] == "2 against 3: a perfect fifth"
   expect rates(tab)[0] == "256" and rates(tab)[4] == "384"
   needle = tab.bounding_box(css(".needle"))
   expect (needle.y + needle.height / 2.0 - height_of_octave(tab, 8)).abs() < 2.0
 
-  tab.point_at(css(".screen"), 100.0, height_of_octave(tab, 3))
+  Pointer.mouse.move_to(tab, 100.0, 3)
   expect subtitle(tab)[0] == "2 against 3: a patter"
   expect tab.attribute(css("#gauge"), "aria-valuetext") == "8 a second at the first gate"
 }
@@ -31,7 +31,7 @@ test "a key can be dragged up into the picture, and is let go there" {
   tab.press("a")
   tab.hover("Gate K")
   tab.pointer_down()
-  tab.point_at(css(".screen"), 100.0, height_of_octave(tab, 4))
+  Pointer.mouse.move_to(tab, 100.0, 4)
   expect lit_keys(tab) == "K" and subtitle(tab)[0] == "32 a second: a hum"
   tab.pointer_up()
   expect lit_keys(tab) == ""
@@ -50,8 +50,7 @@ test "pressing on the far end of a bridge opens that bridge's gate" {
 }
 
 test "two fingers hold a chord while a third slides, until the touch is interrupted" {
-  tab = open_with_arrived(0)
-  tab.resize(390, 800)
+  tab = open_on_a_phone(0)
   tab.press("a")
   tab.finger_down("Gate A", 20.0, 20.0, finger: 1)
   tab.finger_down("Gate D", 20.0, 20.0, finger: 2)
@@ -99,8 +98,7 @@ test "every button takes a click that begins and ends on it, however far the mou
 
 test "the right mouse button opens no gate, records nothing, and neither holds nor frees the pace" {
   set_time_limit(2m)
-  tab = open_with_arrived(0)
-  tab.click("Begin")
+  tab = begun()
   for target in ["Gate A", css(".screen"), css("#gauge"), "Record"] {
     tab.right_click(target)
     wait(200ms)
@@ -108,7 +106,7 @@ test "the right mouse button opens no gate, records nothing, and neither holds n
     expect readout(tab) == ["No phrase yet"] and tally(tab) == ["1,000,000", "0", "0"]
   }
 
-  tab.point_at(css(".screen"), 430.0, height_of_octave(tab, 1))
+  Pointer.mouse.move_to(tab, 430.0, 1)
   tab.press("pageup")
   tab.right_click(css("#gauge"))
   tab.right_click(css(".screen"))
@@ -116,8 +114,7 @@ test "the right mouse button opens no gate, records nothing, and neither holds n
 }
 
 test "a pointer that moves over the Begin again question still sets a free pace" {
-  tab = open_with_arrived(500)
-  tab.click("Go on")
+  tab = begun(arrived: 500)
   tab.click("Begin again")
   expect rates(tab)[0] == "2"
   tab.hover("Keep going")

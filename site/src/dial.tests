@@ -1,28 +1,17 @@
 import random
-import test_tabs { BrowserTab, css, wait }
+import test_tabs { css, wait }
 import ./helpers {
-  NoSpeakers, height_of_octave, lit_keys, open_with_arrived, rates, subtitle, tally,
+  NoSpeakers, Pointer, begun, gauge_x, lit_keys, open_with_arrived, rates, subtitle, tally,
 }
 import ./speakers { Speakers }
 
 with test_tabs, Speakers = NoSpeakers {}
 
-fn point_at_octave(tab: BrowserTab, octave: Int, x: F64 = 600.0) {
-  tab.point_at(css(".screen"), x, height_of_octave(tab, octave))
-}
-
-fn click_gauge(tab: BrowserTab, octave: Int) {
-  point_at_octave(tab, octave, x: 1260.0)
-  tab.pointer_down()
-  tab.pointer_up()
-}
-
 test "a mouse can set the pace on the gauge, and go down to play the keys at it" {
   set_time_limit(2m)
-  tab = open_with_arrived(0)
-  tab.click("Begin")
-  click_gauge(tab, 8)
-  for octave in [7, 3, 0] { point_at_octave(tab, octave) }
+  tab = begun()
+  Pointer.mouse.click(tab, gauge_x, 8)
+  for octave in [7, 3, 0] { Pointer.mouse.move_to(tab, 600.0, octave) }
   tab.hover("Gate G")
   tab.pointer_down()
   wait(1s)
@@ -32,22 +21,21 @@ test "a mouse can set the pace on the gauge, and go down to play the keys at it"
   expect tally(tab)[0] == "999,616"
 
   tab.press("escape")
-  point_at_octave(tab, 4)
+  Pointer.mouse.move_to(tab, 600.0, 4)
   expect rates(tab)[0] == "256"
 }
 
 test "a chord follows the mouse until a key holds the pace, and again once that's freed" {
-  tab = open_with_arrived(0)
-  tab.click("Begin")
+  tab = begun()
   tab.key_down("a")
   tab.key_down("g")
-  point_at_octave(tab, 7)
+  Pointer.mouse.move_to(tab, 600.0, 7)
   expect rates(tab)[0] == "128" and rates(tab)[4] == "192" and not tab.is_visible("Pace held")
   tab.press("pageup")
-  point_at_octave(tab, 3)
+  Pointer.mouse.move_to(tab, 600.0, 3)
   expect rates(tab)[0] == "256" and rates(tab)[4] == "384"
   tab.click("Pace held")
-  point_at_octave(tab, 1)
+  Pointer.mouse.move_to(tab, 600.0, 1)
   expect rates(tab)[0] == "2" and rates(tab)[4] == "3" and lit_keys(tab) == "AG"
 
   // The button had the focus when it went, and the keys are still heard.
@@ -56,11 +44,9 @@ test "a chord follows the mouse until a key holds the pace, and again once that'
 }
 
 test "a press on a bridge frees the pace, and opens its gate at the pace of that height" {
-  tab = open_with_arrived(0)
-  tab.click("Begin")
-  click_gauge(tab, 8)
-  point_at_octave(tab, 2, x: 430.0)
-  tab.pointer_down()
+  tab = begun()
+  Pointer.mouse.click(tab, gauge_x, 8)
+  Pointer.mouse.press(tab, 430.0, 2)
   wait(2s)
   expect lit_keys(tab) == "D" and not tab.is_visible("Pace held")
   expect tally(tab)[0] == "999,990"
@@ -68,7 +54,7 @@ test "a press on a bridge frees the pace, and opens its gate at the pace of that
 
 test "Listen and a confirmed Begin again free the pace, but Begin and a change of mind don't" {
   tab = open_with_arrived(500)
-  click_gauge(tab, 3)
+  Pointer.mouse.click(tab, gauge_x, 3)
   tab.click("Go on")
   tab.click("Begin again")
   tab.click("Keep going")
@@ -85,8 +71,7 @@ test "Listen and a confirmed Begin again free the pace, but Begin and a change o
 }
 
 test "while the pace is held, the hints point to the gauge" {
-  tab = open_with_arrived(0)
-  tab.click("Begin")
+  tab = begun()
   expect subtitle(tab)[1] == "Try A and G together, and slide slowly up the picture."
   tab.press("up")
   expect subtitle(tab)[1] == "Try A and G together, and set the pace on the gauge."
@@ -94,7 +79,7 @@ test "while the pace is held, the hints point to the gauge" {
   expect subtitle(tab)[1] == "Drag up the gauge, and the stream thickens."
   tab.key_down("g")
   expect subtitle(tab)[1] == "Drag up the gauge, and it becomes a perfect fifth."
-  click_gauge(tab, 8)
+  Pointer.mouse.click(tab, gauge_x, 8)
   expect subtitle(tab)[1] == "Drag down the gauge to hear the feet inside it."
   tab.click("Pace held")
   expect subtitle(tab)[1] == "Ease it down to hear the feet inside it."
@@ -126,8 +111,7 @@ type Move =
 
 test "a pace that's been chosen stays until another is or it's freed, wherever the mouse goes" {
   set_time_limit(4m)
-  tab = open_with_arrived(0)
-  tab.click("Begin")
+  tab = begun()
 
   // The pace is `semitones` above one a second.
   var semitones = 12, is_held = false, is_key_down = false, rng = random.new(11)
@@ -136,13 +120,13 @@ test "a pace that's been chosen stays until another is or it's freed, wherever t
     (move, lit) = (Move.all[rng.below(Move.all.size)], lit_keys(tab))
     match move {
       :hover => {
-        point_at_octave(tab, octave, x: if sign > 0 { 1260.0 } else { 1200.0 * rng.float() })
+        Pointer.mouse.move_to(tab, if sign > 0 { gauge_x } else { 1200.0 * rng.float() }, octave)
         if not is_held { semitones = 12 * octave }
       }
       :drag_a_key => {
         tab.hover("Gate K")
         tab.pointer_down()
-        point_at_octave(tab, octave)
+        Pointer.mouse.move_to(tab, 600.0, octave)
         tab.pointer_up()
         if not is_held { semitones = 12 * octave }
       }
@@ -152,7 +136,7 @@ test "a pace that's been chosen stays until another is or it's freed, wherever t
       }
       :escape => tab.press("escape")
       :gauge => {
-        click_gauge(tab, octave)
+        Pointer.mouse.click(tab, gauge_x, octave)
         (semitones, is_held) = (12 * octave, true)
       }
       :arrow_key => {
@@ -164,9 +148,7 @@ test "a pace that's been chosen stays until another is or it's freed, wherever t
         (semitones, is_held) = ((semitones + 12 * sign).clamp(0, 108), true)
       }
       :picture => {
-        point_at_octave(tab, octave)
-        tab.pointer_down()
-        tab.pointer_up()
+        Pointer.mouse.click(tab, 600.0, octave)
         (semitones, is_held) = (12 * octave, false)
       }
       :button => {

@@ -1,51 +1,29 @@
 import random
-import test_tabs { BrowserTab, css, wait }
+import test_tabs { css, wait }
 import ./helpers {
-  NoSpeakers, height_of_octave, lit_keys, open_on_a_phone, open_with_arrived, rates, tally,
+  NoSpeakers, Pointer, begun, begun_on_a_phone, gauge_x, height_of_octave, lit_keys, phone_gauge_x,
+  rates, tally,
 }
 import ./speakers { Speakers }
 
 with test_tabs, Speakers = NoSpeakers {}
 
 test "on a phone, a finger sets the pace on the gauge and spends nobody" {
-  tab = open_with_arrived(0)
-  tab.resize(390, 800, pixel_ratio: 0.25)
-  tab.tap("Begin")
-  tab.finger_down(css(".screen"), 380.0, height_of_octave(tab, 8))
+  tab = begun_on_a_phone()
+  Pointer.finger.press(tab, phone_gauge_x, 8)
   wait(1s)
-  tab.finger_move(css(".screen"), 200.0, height_of_octave(tab, 8))
-  tab.finger_up()
+  Pointer.finger.move_to(tab, 200.0, 8)
+  Pointer.finger.lift(tab)
   wait(200ms)
   expect tally(tab) == ["1,000,000", "0", "0"] and rates(tab)[0] == "256"
   expect tab.is_visible("Pace held")
 }
 
-type Pointer = mouse | finger
-
-fn Pointer.press(self, tab: BrowserTab, x: F64, y: F64) {
-  if self == :finger {
-    tab.finger_down(css(".screen"), x, y)
-  } else {
-    tab.point_at(css(".screen"), x, y)
-    tab.pointer_down()
-  }
-}
-
-fn Pointer.drag(self, tab: BrowserTab, x: F64, y: F64) {
-  screen = css(".screen")
-  if self == :finger { tab.finger_move(screen, x, y) } else { tab.point_at(screen, x, y) }
-}
-
-fn Pointer.lift(self, tab: BrowserTab) {
-  if self == :finger { tab.finger_up() } else { tab.pointer_up() }
-}
-
 test "any press on the gauge sets the pace wherever it's dragged, and leaves the gates alone" {
   set_time_limit(3m)
   (width, height) = each((1280, 800), (390, 800), (667, 320))
-  tab = open_with_arrived(0)
+  tab = begun()
   tab.resize(width, height, pixel_ratio: 0.25)
-  tab.click("Begin")
   tab.press("space")
   gauge = tab.bounding_box(css("#gauge"))
   var rng = random.new(width)
@@ -56,10 +34,10 @@ test "any press on the gauge sets the pace wherever it's dragged, and leaves the
     for pointer in Pointer.all {
       // The gauge's shade runs on past its marks, to both edges of the picture.
       for y in [1.0, gauge.height * rng.float(), tab.bounding_box(css(".screen")).height - 1.0] {
-        pointer.press(tab, gauge.x + 1.0 + (gauge.width - 2.0) * rng.float(), y)
+        pointer.press_at(tab, gauge.x + 1.0 + (gauge.width - 2.0) * rng.float(), y)
         expect lit_keys(tab) == open
         octave = rng.below(10)
-        pointer.drag(tab, F64(width) * rng.float(), height_of_octave(tab, octave))
+        pointer.move_to(tab, F64(width) * rng.float(), octave)
         pointer.lift(tab)
         expect lit_keys(tab) == open and rates(tab)[0] == "{1 << octave}"
       }
@@ -72,14 +50,13 @@ test "any press on the gauge sets the pace wherever it's dragged, and leaves the
 
 test "during Listen, a press on the gauge does nothing" {
   pointer = each(Pointer.mouse, Pointer.finger)
-  tab = open_with_arrived(0)
+  tab = begun()
   tab.set_frame_rate(2)
-  tab.click("Begin")
   tab.click("Listen")
   wait(1s)
-  pointer.press(tab, 1260.0, height_of_octave(tab, 8))
+  pointer.press(tab, gauge_x, 8)
   expect lit_keys(tab) == "A" and rates(tab)[0] == "2"
-  pointer.drag(tab, 600.0, height_of_octave(tab, 6))
+  pointer.move_to(tab, 600.0, 6)
   pointer.lift(tab)
   expect lit_keys(tab) == "A" and rates(tab)[0] == "2"
   wait(3s)
@@ -87,36 +64,32 @@ test "during Listen, a press on the gauge does nothing" {
 }
 
 test "a drag of the gauge goes on below the picture, and ends if the window is left" {
-  tab = open_with_arrived(0)
-  tab.click("Begin")
-  Pointer.mouse.press(tab, 1260.0, height_of_octave(tab, 8))
+  tab = begun()
+  Pointer.mouse.press(tab, gauge_x, 8)
   tab.point_at("Gate K", 20.0, 20.0)
   expect rates(tab)[0] == "1" and lit_keys(tab) == ""
   tab.hide()
   tab.show()
-  Pointer.mouse.drag(tab, 1260.0, height_of_octave(tab, 5))
+  Pointer.mouse.move_to(tab, gauge_x, 5)
   expect rates(tab)[0] == "1"
 }
 
 test "one finger drags the gauge while two others hold a chord" {
-  tab = open_with_arrived(0)
-  tab.resize(390, 800, pixel_ratio: 0.25)
-  tab.tap("Begin")
+  tab = begun_on_a_phone()
   tab.finger_down("Gate A", 20.0, 20.0, finger: 2)
-  Pointer.finger.press(tab, 380.0, height_of_octave(tab, 2))
+  Pointer.finger.press(tab, phone_gauge_x, 2)
   tab.finger_down("Gate D", 20.0, 20.0, finger: 3)
   tab.finger_move(css(".screen"), 50.0, height_of_octave(tab, 6), finger: 2)
   expect lit_keys(tab) == "AD" and rates(tab)[0] == "4"
   tab.finger_up(finger: 3)
-  Pointer.finger.drag(tab, 380.0, height_of_octave(tab, 4))
+  Pointer.finger.move_to(tab, phone_gauge_x, 4)
   expect lit_keys(tab) == "A" and rates(tab)[0] == "16"
 }
 
 test "a finger that rests on a bridge or the gauge doesn't take the pace back from a later one" {
   set_time_limit(2m)
   (first, second, lit) = each((130.0, 250.0, "D"), (375.0, 380.0, ""))
-  tab = open_on_a_phone(0)
-  tab.tap("Begin")
+  tab = begun_on_a_phone()
   (screen, low, high) = (css(".screen"), height_of_octave(tab, 2), height_of_octave(tab, 8))
   tab.finger_down(screen, first, low, finger: 1)
   tab.finger_down(screen, second, height_of_octave(tab, 4), finger: 2)
@@ -143,8 +116,7 @@ type Gesture = on_a_bridge | on_the_gauge | on_a_key | slide | slide_off | lift 
 
 test "of any fingers on the picture and the gauge, only the last to get there sets the pace" {
   set_time_limit(6m)
-  tab = open_on_a_phone(0)
-  tab.tap("Begin")
+  tab = begun_on_a_phone()
   screen = css(".screen")
   heights = List.filled_by(10, octave => height_of_octave(tab, octave))
   var fingers = Map<Int, Finger>(), pace = "12", is_held = false, rng = random.new(each(1, 2))
@@ -160,7 +132,7 @@ test "of any fingers on the picture and the gauge, only the last to get there se
     gesture = choices[rng.below(choices.size)]
     match gesture {
       :on_a_bridge => tab.finger_down(screen, x, y, finger: number)
-      :on_the_gauge => tab.finger_down(screen, 380.0, y, finger: number)
+      :on_the_gauge => tab.finger_down(screen, phone_gauge_x, y, finger: number)
       :on_a_key => tab.finger_down("Gate K", 20.0, 20.0, finger: number)
       :slide => tab.finger_move(screen, x, y, finger: number)
       :slide_off => {
@@ -210,19 +182,17 @@ test "of any fingers on the picture and the gauge, only the last to get there se
 }
 
 test "the mouse sets the pace whatever fingers are on the picture, and takes it from none" {
-  tab = open_with_arrived(0)
-  tab.click("Begin")
-  Pointer.finger.press(tab, 300.0, height_of_octave(tab, 1))
-  Pointer.mouse.press(tab, 600.0, height_of_octave(tab, 3))
-  Pointer.finger.drag(tab, 300.0, height_of_octave(tab, 8))
+  tab = begun()
+  Pointer.finger.press(tab, 300.0, 1)
+  Pointer.mouse.press(tab, 600.0, 3)
+  Pointer.finger.move_to(tab, 300.0, 8)
   expect rates(tab)[0] == "256"
-  Pointer.mouse.drag(tab, 600.0, height_of_octave(tab, 5))
+  Pointer.mouse.move_to(tab, 600.0, 5)
   expect rates(tab)[0] == "32"
 }
 
 test "the gauge shows until one pilgrim is left" {
   (arrived, is_shown) = each((999_998, true), (999_999, false))
-  tab = open_with_arrived(arrived)
-  tab.click("Go on")
+  tab = begun(arrived: arrived)
   expect tab.is_visible(css("#gauge")) == is_shown
 }

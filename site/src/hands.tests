@@ -1,6 +1,6 @@
 import random
 import test_tabs
-import ./helpers { NoSpeakers, lit_keys, open_with_arrived }
+import ./helpers { NoSpeakers, begun, lit_keys }
 import ./speakers { Speakers }
 
 with test_tabs, Speakers = NoSpeakers {}
@@ -21,8 +21,7 @@ const moves: List<Move> = [
 
 test "a gate is open while it's held, and shut when it's neither held nor propped" {
   set_time_limit(8m)
-  tab = open_with_arrived(0)
-  tab.click("Begin")
+  tab = begun()
   tab.hover("Gate A")
 
   // A hand that's down is holding its gate unless the player has since shut that on purpose.

@@ -140,7 +140,9 @@ test "every pace can be heard, and none reaches 0.72 before the echo" {
   }
 }
 
-test "no change of chord or pace reaches 0.72 before the echo" (moves: List<(List<Gate>, Pace, u8)>) {
+test "no change of chord or pace reaches 0.72 before the echo" (
+  moves: List<(List<Gate>, Pace, u8)>,
+) {
   var instrument = Instrument(Pilgrimage())
   for (chosen, pace, length) in moves {
     instrument.play(Touch { gates: Gate.all.filter(gate => chosen.has(gate)), pace })

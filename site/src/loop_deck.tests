@@ -1,21 +1,11 @@
 import test_tabs { BrowserTab, css, wait }
 import ./helpers {
-  NoSpeakers, height_of_octave, is_on, lit_keys, open_with_arrived, raise_octaves, rates, readout,
-  record_the_chord, record_the_walk, subtitle, tally,
+  NoSpeakers, Pointer, begun, is_on, lit_keys, open_with_arrived, raise_octaves, rates, readout,
+  record_the_chord, record_the_walk, subtitle, tally, waiting,
 }
 import ./speakers { Speakers }
 
 with test_tabs, Speakers = NoSpeakers {}
-
-fn begun(arrived: Int = 0) -> BrowserTab {
-  tab = open_with_arrived(arrived)
-  tab.click(if arrived == 0 { "Begin" } else { "Go on" })
-  tab
-}
-
-fn waiting(tab: BrowserTab) -> Int {
-  tally(tab)[0].replace(",", "").to_int() else panic("the tally is a number")
-}
 
 // How many step on in this time.
 fn spent_in(tab: BrowserTab, time: Duration) -> Int {
@@ -254,11 +244,11 @@ test "the loop's keys are lit apart from mine and read its rate, and the gauge s
 test "a recorded slide comes round, while the needle stays where I've put it" {
   set_time_limit(2m)
   tab = begun()
-  tab.point_at(css(".screen"), 100.0, height_of_octave(tab, 2))
+  Pointer.mouse.move_to(tab, 100.0, 2)
   tab.press("r")
   tab.key_down("k")
   for octave in 2..=6 {
-    tab.point_at(css(".screen"), 100.0, height_of_octave(tab, octave))
+    Pointer.mouse.move_to(tab, 100.0, octave)
     wait(600ms)
   }
 

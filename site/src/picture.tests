@@ -1,5 +1,5 @@
 import test_tabs { BrowserTab, TestColor, css, wait }
-import ./helpers { NoSpeakers, open_with_arrived, raise_octaves, record_the_walk }
+import ./helpers { NoSpeakers, begun, open_with_arrived, raise_octaves, record_the_walk }
 import ./speakers { Speakers }
 
 with test_tabs, Speakers = NoSpeakers {}
@@ -55,8 +55,7 @@ fn is_lantern_lit(tab: BrowserTab, gate: Gate) -> Bool {
 
 test "the loop's gates open and shut in the picture" {
   set_time_limit(2m)
-  tab = open_with_arrived(0, pixel_ratio: 1.0)
-  tab.click("Begin")
+  tab = begun(pixel_ratio: 1.0)
   record_the_walk(tab)
   wait(400ms)
   expect Gate.all.filter(gate => is_lantern_lit(tab, gate)) == [Gate.a, :g]

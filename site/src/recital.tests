@@ -1,6 +1,6 @@
 import test_tabs { css, wait }
 import ./helpers {
-  NoSpeakers, height_of_octave, is_on, lit_keys, open_with_arrived, rates, subtitle, tally,
+  NoSpeakers, Pointer, begun, is_on, lit_keys, open_with_arrived, rates, subtitle, tally,
 }
 import ./speakers { Speakers }
 
@@ -51,15 +51,13 @@ test "the recital leaves the last pilgrim to the player" {
 
 test "a press on a bridge takes over at the recital's pace, until the mouse moves" {
   set_time_limit(2m)
-  tab = open_with_arrived(0)
-  tab.click("Begin")
+  tab = begun()
   tab.click("Listen")
   wait(3s)
   expect lit_keys(tab) == "AG"
-  tab.point_at(css(".screen"), 430.0, height_of_octave(tab, 2))
-  tab.pointer_down()
+  Pointer.mouse.press(tab, 430.0, 2)
   expect not is_on(tab, "Listen") and lit_keys(tab) == "D" and rates(tab)[0] == "2"
-  tab.point_at(css(".screen"), 431.0, height_of_octave(tab, 2))
+  Pointer.mouse.move_to(tab, 431.0, 2)
   expect rates(tab)[0] == "4"
   tab.pointer_up()
   expect lit_keys(tab) == ""

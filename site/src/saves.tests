@@ -1,13 +1,11 @@
 import random
 import test_tabs { BrowserTab, open_blank_tab, wait }
-import ./helpers { NoSpeakers, load_page, open_with_arrived, raise_octaves, tally }
+import ./helpers { NoSpeakers, load_page, open_with_arrived, raise_octaves, tally, waiting }
 import ./speakers { Speakers }
 
 with test_tabs, Speakers = NoSpeakers {}
 
 fn new_tab() -> BrowserTab { load_page(open_blank_tab()) }
-
-fn waiting(tab: BrowserTab) -> Text { tally(tab)[0] }
 
 fn let_on(tab: BrowserTab, pilgrims: Int) {
   for _ in 0..pilgrims {
@@ -38,15 +36,15 @@ test "each tab keeps its own count, and the device the furthest, until one begin
   second = new_tab()
   let_on(first, 4)
   let_on(second, 1)
-  expect waiting(first) == "999,991" and waiting(second) == "999,994"
+  expect waiting(first) == 999_991 and waiting(second) == 999_994
   second.reload()
-  expect waiting(second) == "999,994"
+  expect waiting(second) == 999_994
 
   third = new_tab()
-  expect waiting(third) == "999,991"
+  expect waiting(third) == 999_991
   begin_again(third)
   first.reload()
-  expect waiting(first) == "999,991" and waiting(new_tab()) == "1,000,000"
+  expect waiting(first) == 999_991 and waiting(new_tab()) == 1_000_000
 }
 
 test "a tab that was never played keeps its million through a reload" {
@@ -54,7 +52,7 @@ test "a tab that was never played keeps its million through a reload" {
   (idle, busy) = (new_tab(), new_tab())
   let_on(busy, 1)
   idle.reload()
-  expect waiting(idle) == "1,000,000"
+  expect waiting(idle) == 1_000_000
 }
 
 test "after Begin again, another tab's count is the device's only once someone steps on there" {
@@ -64,10 +62,10 @@ test "after Begin again, another tab's count is the device's only once someone s
   begin_again(new_tab())
   first.set_frame_rate(1)
   wait(16s)
-  expect tally(first) == ["999,959", "0", "41"] and waiting(new_tab()) == "1,000,000"
+  expect tally(first) == ["999,959", "0", "41"] and waiting(new_tab()) == 1_000_000
   first.press("a")
   wait(2s)
-  expect waiting(new_tab()) == "999,958"
+  expect waiting(new_tab()) == 999_958
 }
 
 test "while two tabs play at once, the device has the count of whichever is ahead" {
@@ -87,9 +85,7 @@ test "while two tabs play at once, the device has the count of whichever is ahea
   expect 30 < departed(slow) < departed(fast)
 }
 
-fn departed(tab: BrowserTab) -> Int {
-  1_000_000 - (waiting(tab).replace(",", "").to_int() else panic("the tally is in figures"))
-}
+fn departed(tab: BrowserTab) -> Int { 1_000_000 - waiting(tab) }
 
 fn kept(tab: BrowserTab) -> Int? { (tab.stored(:device, "departed") else "0").to_int() }
 

@@ -1,15 +1,12 @@
 import random
 import test_tabs { BrowserTab, css, wait }
-import ./helpers {
-  NoSpeakers, is_asking, is_on, lit_keys, open_with_arrived, readout, record_the_walk, tally,
-}
+import ./helpers { NoSpeakers, begun, is_asking, is_on, lit_keys, readout, record_the_walk, tally }
 import ./speakers { Speakers }
 
 with test_tabs, Speakers = NoSpeakers {}
 
 test "Space props after Record is clicked, and the phrase goes on looping" {
-  tab = open_with_arrived(0)
-  tab.click("Begin")
+  tab = begun()
   tab.click("Record")
   tab.key_down("a")
   wait(900ms)
@@ -25,8 +22,7 @@ test "Space props after Record is clicked, and the phrase goes on looping" {
 
 test "Space props after Listen or Keep going is clicked, and presses Listen after Tab" {
   set_time_limit(2m)
-  tab = open_with_arrived(0)
-  tab.click("Begin")
+  tab = begun()
   tab.click("Listen")
   wait(300ms)
   tab.press("escape")
@@ -72,8 +68,7 @@ type Move = click | tap | touch_the_gauge | touch_a_key | tab_to | escape
 
 test "whatever came before, Space presses a button that Tab has moved to, and otherwise only props" {
   set_time_limit(16m)
-  tab = open_with_arrived(500)
-  tab.click("Go on")
+  tab = begun(arrived: 500)
   record_the_walk(tab)
   var has_tabbed = false, rng = random.new(26)
   for _ in 0..90 {
@@ -120,8 +115,7 @@ test "whatever came before, Space presses a button that Tab has moved to, and ot
 
 test "a Space that has propped presses nothing as it repeats or comes up, wherever the focus goes" {
   set_time_limit(2m)
-  tab = open_with_arrived(500)
-  tab.click("Go on")
+  tab = begun(arrived: 500)
   tab.click("Record")
   tab.key_down("space")
   way = each(0..3)
@@ -143,8 +137,7 @@ test "a Space that has propped presses nothing as it repeats or comes up, wherev
 test "Space asks Begin again without answering it, and a second Space answers" {
   set_time_limit(2m)
   (answer, arrived) = each(("Keep going", "500"), ("Call them back", "0"))
-  tab = open_with_arrived(500)
-  tab.click("Go on")
+  tab = begun(arrived: 500)
   while not tab.is_focused("Begin again") { tab.press("tab") }
   expect changed_by_space(tab) == ["Begin again"]
   tab.press("escape")
@@ -155,8 +148,7 @@ test "Space asks Begin again without answering it, and a second Space answers" {
 }
 
 test "Enter presses the button that was last clicked, and Tab goes on from it" {
-  tab = open_with_arrived(0)
-  tab.click("Begin")
+  tab = begun()
   tab.click("Record")
   tab.press("space")
   tab.press("enter")
@@ -169,8 +161,7 @@ test "Enter presses the button that was last clicked, and Tab goes on from it" {
 test "a Tab from outside the page moves to a button, unless it only switched windows" {
   set_time_limit(2m)
   is_from_the_address_bar = each(true, false)
-  tab = open_with_arrived(0)
-  tab.click("Begin")
+  tab = begun()
   tab.key_down("tab")
   tab.click("Record")
   tab.hide()
@@ -181,8 +172,7 @@ test "a Tab from outside the page moves to a button, unless it only switched win
 }
 
 test "Space props on a gate's key, even one that Tab has moved to" {
-  tab = open_with_arrived(0)
-  tab.click("Begin")
+  tab = begun()
   while not tab.is_focused("Gate S") { tab.press("tab") }
   expect changed_by_space(tab) == ["Prop open"] and lit_keys(tab) == ""
   wait(200ms)

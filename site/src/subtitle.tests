@@ -1,5 +1,5 @@
 import test_tabs
-import ./helpers { NoSpeakers, open_with_arrived, raise_octaves, subtitle }
+import ./helpers { NoSpeakers, begun, raise_octaves, subtitle }
 import ./speakers { Speakers }
 
 with test_tabs, Speakers = NoSpeakers {}
@@ -10,8 +10,7 @@ test "the caption names the rougher chords too" {
     ("f j", "32 against 45: a tritone"),
     ("s f h", "27 against 32 against 40: a minor chord"),
   )
-  tab = open_with_arrived(0)
-  tab.click("Begin")
+  tab = begun()
   raise_octaves(tab, 7)
   for key in keys.words() { tab.key_down(key) }
   expect subtitle(tab)[0] == caption
@@ -19,7 +18,6 @@ test "the caption names the rougher chords too" {
 
 test "the page says how to open a gate until 5,000 have arrived" {
   (arrived, caption) = each((4999, "Hold a key to open its gate."), (5000, ""))
-  tab = open_with_arrived(arrived)
-  tab.click("Go on")
+  tab = begun(arrived: arrived)
   expect (subtitle(tab).first() else "") == caption
 }

@@ -1,7 +1,7 @@
 import test_tabs { BoundingBox, BrowserTab, css, wait }
 import ./helpers {
-  NoSpeakers, height_of_octave, is_asking, is_on, lit_keys, open_on_a_phone, rates, record_the_walk,
-  tally,
+  NoSpeakers, Pointer, begun_on_a_phone, is_asking, is_on, lit_keys, open_on_a_phone, phone_gauge_x,
+  rates, record_the_walk, tally,
 }
 import ./speakers { Speakers }
 
@@ -15,8 +15,7 @@ fn tap_with_a_third_finger(tab: BrowserTab, button: Str) {
 test "a third finger props the chord that two are holding, whichever of them lifts first" {
   set_time_limit(2m)
   (time, lifted) = (each(30ms, 1s), each([3, 1, 2], [1, 2, 3]))
-  tab = open_on_a_phone(0)
-  tab.tap("Begin")
+  tab = begun_on_a_phone()
   tab.finger_down("Gate A", 20.0, 20.0, finger: 1)
   tab.finger_down("Gate G", 20.0, 20.0, finger: 2)
   tab.finger_down("Prop open", 15.0, 15.0, finger: 3)
@@ -34,10 +33,8 @@ test "a third finger props the chord that two are holding, whichever of them lif
 
 test "Pace held, Begin again, Keep going and Listen each take a tap while a finger is on a key" {
   set_time_limit(2m)
-  tab = open_on_a_phone(0)
-  tab.tap("Begin")
-  tab.finger_down(css(".screen"), 380.0, height_of_octave(tab, 8))
-  tab.finger_up()
+  tab = begun_on_a_phone()
+  Pointer.finger.click(tab, phone_gauge_x, 8)
   tab.finger_down("Gate A", 20.0, 20.0)
   tap_with_a_third_finger(tab, "Pace held")
   wait(1s)
@@ -124,8 +121,7 @@ test "every button does for a tap just what it does for a click, whatever other 
 
 test "with the props in, one tap of a key opens its gate, and the next shuts it" {
   set_time_limit(2m)
-  tab = open_on_a_phone(0)
-  tab.tap("Begin")
+  tab = begun_on_a_phone()
   tab.tap("Prop open")
   if each(true, false) { tab.finger_down(css(".tally"), 20.0, 20.0) }
   for lit in ["G", ""] {
@@ -135,8 +131,7 @@ test "with the props in, one tap of a key opens its gate, and the next shuts it"
 }
 
 test "a finger presses no button that it has slid off, or that the question has covered" {
-  tab = open_on_a_phone(500)
-  tab.tap("Go on")
+  tab = begun_on_a_phone(arrived: 500)
   tab.finger_down("Gate A", 20.0, 20.0)
   tab.finger_down("Listen", 15.0, 15.0, finger: 2)
   tab.finger_move("Prop open", 15.0, 15.0, finger: 2)
@@ -149,9 +144,8 @@ test "a finger presses no button that it has slid off, or that the question has 
 
 test "a tap doesn't both ask and answer Begin again, even if the answer comes up under the finger" {
   set_time_limit(2m)
-  tab = open_on_a_phone(500)
+  tab = begun_on_a_phone(arrived: 500)
   tab.resize(320, 270, pixel_ratio: 0.25)
-  tab.tap("Go on")
   question = tab.bounding_box("Begin again")
   tab.click("Begin again")
   answer = tab.bounding_box("Call them back")
@@ -170,8 +164,7 @@ test "a tap doesn't both ask and answer Begin again, even if the answer comes up
 
 test "a finger that's on a key throughout Begin again opens no gate as it lifts" {
   set_time_limit(2m)
-  tab = open_on_a_phone(500)
-  tab.tap("Go on")
+  tab = begun_on_a_phone(arrived: 500)
   tab.finger_down("Gate A", 20.0, 20.0)
   for button in ["Begin again", "Call them back"] { tap_with_a_third_finger(tab, button) }
   tab.finger_up()
