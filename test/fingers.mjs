@@ -1,7 +1,7 @@
 #!/usr/bin/env node
 // Lands and lifts several fingers at the very same moment, which no page test can do, and checks
 // that a tap beside another finger may start the sound.
-import { tally, waitUntil, withPage } from "./support/page.mjs"
+import { middleOf, tally, waitUntil, withPage } from "./support/page.mjs"
 
 const lit = `[...document.querySelectorAll("[aria-pressed=true]")]
   .map(button => button.ariaLabel ?? button.firstChild.textContent).join()`
@@ -18,8 +18,7 @@ await withPage({ flags: ["--autoplay-policy=document-user-activation-required"] 
     const touchPoints = []
     for (const group of groups) {
       for (const selector of group) {
-        const box = await tab.evaluate(`document.querySelector("${selector}").getBoundingClientRect().toJSON()`)
-        touchPoints.push({ id: touchPoints.length, x: box.x + box.width / 2, y: box.y + box.height / 2 })
+        touchPoints.push({ id: touchPoints.length, ...await middleOf(tab, selector) })
       }
       await tab.send("Input.dispatchTouchEvent", { type: "touchStart", touchPoints })
     }

@@ -4,7 +4,8 @@
 import assert from "node:assert/strict"
 import { heard, hearQuiet, listenUntil, withEar } from "./support/ear.mjs"
 import {
-  click, keepBusy, moveOctaves, readout, tally, tap, waitForLooper, waitForTally, waitUntil,
+  click, keepBusy, moveOctaves, readout, sendKeys, tally, tap, waitForLooper, waitForTally,
+  waitUntil,
 } from "./support/page.mjs"
 
 // A and G together, in seconds. The first knock of each second is both of theirs.
@@ -15,12 +16,6 @@ const footfallsIn = knocks => knocks + Math.ceil(knocks / 4)
 function assertTime(seconds, expected) {
   assert(Math.abs(seconds - expected) < 8 / 48_000, `A knock at ${seconds} was due at ${expected}.`)
 }
-
-const bothKeys = (tab, type) => tab.evaluate(`
-  for (const code of ["KeyA", "KeyG"]) {
-    const event = new KeyboardEvent("${type}", { code, bubbles: true, cancelable: true })
-    document.querySelector("main").dispatchEvent(event)
-  }`)
 
 // Listens to whole rounds that begin with this knock, and returns when each of them started.
 async function checkRounds(tab, first, rounds, perRound) {
@@ -41,9 +36,9 @@ await withEar(async tab => {
   assert.deepEqual(await tab.evaluate(tally), [1_000_000, 0, 0])
 
   // A slow machine may let go late, so the phrase is taken to be what was heard.
-  await bothKeys(tab, "keydown")
+  await sendKeys(tab, ["keydown"], ["KeyA", "KeyG"])
   await listenUntil(tab, "it.knocks.length >= 4")
-  await bothKeys(tab, "keyup")
+  await sendKeys(tab, ["keyup"], ["KeyA", "KeyG"])
   await hearQuiet(tab, 0.8)
   const recorded = (await heard(tab)).knocks
   const perRound = recorded.length

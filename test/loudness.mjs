@@ -3,7 +3,7 @@
 // the speakers may reach 1.
 import assert from "node:assert/strict"
 import { heard, listenUntil, withEar } from "./support/ear.mjs"
-import { click, tap, waitForLooper } from "./support/page.mjs"
+import { boxOf, click, tap, waitForLooper } from "./support/page.mjs"
 
 // This is 36.62 a second, where the echo adds most. At 36.55 it adds almost nothing to the peak.
 const heightOnGauge = 62.7 / 108
@@ -11,7 +11,7 @@ const loudestRates = ["36.6", "41.2", "45.8", "48.8", "54.9", "61.0", "68.7", "7
 
 await withEar(async tab => {
   await click(tab, "Begin")
-  const gauge = await tab.evaluate(`document.querySelector("#gauge").getBoundingClientRect().toJSON()`)
+  const gauge = await boxOf(tab, "#gauge")
   const press = { x: gauge.right - 5, y: gauge.bottom - heightOnGauge * gauge.height, button: "left" }
   for (const type of ["mousePressed", "mouseReleased"]) {
     await tab.send("Input.dispatchMouseEvent", { type, ...press })

@@ -36,20 +36,32 @@ export async function moveOctaves(tab, octaves) {
   for (let i = 0; i < Math.abs(octaves); i++) await tab.key("keyDown", key)
 }
 
-// The quickest tap there can be, since the page runs nothing between the key's going down and up.
-export const tap = (tab, code) => tab.evaluate(`
-  for (const type of ["keydown", "keyup"]) {
-    const event = new KeyboardEvent(type, { code: "${code}", bubbles: true, cancelable: true })
-    document.querySelector("main").dispatchEvent(event)
+// Sends each type of event for each key in one moment, since the page runs nothing between them.
+export const sendKeys = (tab, types, codes) => tab.evaluate(`
+  for (const type of ${JSON.stringify(types)}) {
+    for (const code of ${JSON.stringify(codes)}) {
+      const event = new KeyboardEvent(type, { code, bubbles: true, cancelable: true })
+      document.querySelector("main").dispatchEvent(event)
+    }
   }`, { userGesture: true })
+
+// The quickest tap there can be.
+export const tap = (tab, code) => sendKeys(tab, ["keydown", "keyup"], [code])
 
 export const keepBusy = (tab, seconds) =>
   tab.evaluate(`for (const end = Date.now() + ${1000 * seconds}; Date.now() < end; );`)
 
+export const boxOf = (tab, selector) =>
+  tab.evaluate(`document.querySelector("${selector}").getBoundingClientRect().toJSON()`)
+
+export async function middleOf(tab, selector) {
+  const box = await boxOf(tab, selector)
+  return { x: box.x + box.width / 2, y: box.y + box.height / 2 }
+}
+
 // A real click, which also moves the focus.
 export async function clickAt(tab, selector) {
-  const box = await tab.evaluate(`document.querySelector("${selector}").getBoundingClientRect().toJSON()`)
-  const press = { x: box.x + box.width / 2, y: box.y + box.height / 2, button: "left", clickCount: 1 }
+  const press = { ...await middleOf(tab, selector), button: "left", clickCount: 1 }
   for (const type of ["mousePressed", "mouseReleased"]) {
     await tab.send("Input.dispatchMouseEvent", { type, ...press })
   }
