@@ -1,5 +1,5 @@
 // Which gates the player has open.
-import ./instrument { Touch }
+import ./instrument { Intent }
 import ./pacing
 import ./recital
 import ./tuning { Gate }
@@ -24,7 +24,7 @@ pub live open_gates = if recital.is_playing {
   Gate.all.filter(gate => is_held(gate) or @propped.has(gate))
 }
 
-pub live touch = Touch {
+pub live intent = Intent {
   gates: Gate.all.filter(gate => @open_gates.has(gate) or @unheard.has(gate)),
   pace: pacing.pace,
   is_for_the_last: @is_for_the_last,

@@ -11,12 +11,12 @@ import ./tuning { Gate, Pace, one_a_second, per_second, slowest_pace, ticks_per_
 part proofs/instrument
 
 // What the player is asking for.
-pub data Touch { gates: List<Gate>, pace: Pace, is_for_the_last: Bool = false }
+pub data Intent { gates: List<Gate>, pace: Pace, is_for_the_last: Bool = false }
 
 pub type Instrument {
   pub readonly pilgrimage: Pilgrimage,
   pub readonly looper: Looper,
-  touch: Touch,
+  intent: Intent,
   balance: Balance = Balance(),
   timbers: List<Timber>,
   // The latest tick's sound, left and right by turns, and how much of it has been played.
@@ -31,21 +31,21 @@ pub type Instrument {
     @pilgrimage.arrived >= old @pilgrimage.arrived
       and @pilgrimage.waiting <= old @pilgrimage.waiting
   }
-  // The last pilgrim waits for a touch that's meant for him, so the loop never sends him.
+  // The last pilgrim waits for an intent that's meant for him, so the loop never sends him.
   claim every method {
-    is_called = old @touch.is_for_the_last and not old @touch.gates.is_empty()
+    is_called = old @intent.is_for_the_last and not old @intent.gates.is_empty()
     if old @pilgrimage.waiting > 0 and not is_called { @pilgrimage.waiting > 0 }
   }
-  claim every method except [play] { identical(@touch, old @touch) }
+  claim every method except [play] { identical(@intent, old @intent) }
   // Nobody moves except as the sound is made.
   claim every pub method except [fill] { identical(@pilgrimage, old @pilgrimage) }
 
 pub fn Instrument.new(take pilgrimage: Pilgrimage, take phrase: Phrase = Phrase()) -> Instrument {
-  claim identical(result.pilgrimage, pilgrimage) and result.touch.gates.is_empty()
+  claim identical(result.pilgrimage, pilgrimage) and result.intent.gates.is_empty()
   claim result.is_at_rest()
 
   Instrument {
-    touch: Touch { gates: [], pace: pilgrimage.by_hand.pace },
+    intent: Intent { gates: [], pace: pilgrimage.by_hand.pace },
     pilgrimage,
     looper: Looper(phrase),
     timbers: Gate.all.map(gate => Timber(gate)),
@@ -54,10 +54,10 @@ pub fn Instrument.new(take pilgrimage: Pilgrimage, take phrase: Phrase = Phrase(
   }
 }
 
-pub fn Instrument.play(edit self, take touch: Touch) {
-  claim identical(self, Instrument { ..old self, touch })
+pub fn Instrument.play(edit self, take intent: Intent) {
+  claim identical(self, Instrument { ..old self, intent })
 
-  @touch = touch
+  @intent = intent
 }
 
 pub fn Instrument.command(edit self, command: Command) {
@@ -70,7 +70,7 @@ pub fn Instrument.command(edit self, command: Command) {
 pub fn Instrument.fill(edit self, edit block: [F32]) {
   spec ticks = (old self).ticks_to_fill(block.size)
   claim @played == old @played + block.size - ticks * 2 * tick_samples
-  claim has_played(old @pilgrimage, @pilgrimage, old @touch, ticks, (old self).is_solo())
+  claim has_played(old @pilgrimage, @pilgrimage, old @intent, ticks, (old self).is_solo())
   claim has_looped(old self, self, ticks)
 
   // A panic on the audio thread would end the sound, and stop everyone where they stand.
@@ -87,7 +87,7 @@ pub fn Instrument.fill(edit self, edit block: [F32]) {
     invariant has_played(
       old @pilgrimage,
       @pilgrimage,
-      old @touch,
+      old @intent,
       (old self).ticks_to_fill(i),
       (old self).is_solo(),
     )
@@ -104,7 +104,7 @@ pub fn Instrument.fill(edit self, edit block: [F32]) {
         old @pilgrimage,
         before,
         @pilgrimage,
-        @touch,
+        @intent,
         (old self).ticks_to_fill(i),
         (old self).is_solo(),
       )
@@ -117,7 +117,7 @@ pub fn Instrument.fill(edit self, edit block: [F32]) {
 
 fn Instrument.sound_tick(edit self) {
   claim @played == old @played
-    and has_played(old @pilgrimage, @pilgrimage, old @touch, 1, (old self).is_solo())
+    and has_played(old @pilgrimage, @pilgrimage, old @intent, 1, (old self).is_solo())
   claim has_looped(old self, self, 1)
 
   // Each footfall strikes the planks once, nothing else does, and every bridge is then heard.
@@ -131,7 +131,7 @@ fn Instrument.sound_tick(edit self) {
   claim Balance.tick.calls.size == 1
   claim before Balance.tick(_, _, is_looping) { is_looping == (old @looper.mode == :playing) }
   claim before Timber.strike(_, footfall, sender, loudness) {
-    sender == (if old @touch.gates.has(footfall.gate) { :hands } else { :looper })
+    sender == (if old @intent.gates.has(footfall.gate) { :hands } else { :looper })
       and Balance.tick called
       and last Balance.loudness(_, sender) returned loudness
   }
@@ -152,17 +152,17 @@ fn Instrument.sound_tick(edit self) {
 
   // A note that breaks a silence begins at its pitch, and doesn't slide up to it.
   is_silent = @pilgrimage.by_hand.gates.is_empty()
-  pace = if is_silent { @touch.pace } else { glide(@pilgrimage.by_hand.pace, @touch.pace) }
-  @pilgrimage.direct(@touch.gates, pace, is_for_the_last: @touch.is_for_the_last)
-  prove if calls_the_last(old @pilgrimage, @touch) {
-    @pilgrimage.by_hand.gates.has(@touch.gates[0])
-      and @pilgrimage.by_hand.phase(@touch.gates[0]) == spacing
+  pace = if is_silent { @intent.pace } else { glide(@pilgrimage.by_hand.pace, @intent.pace) }
+  @pilgrimage.direct(@intent.gates, pace, is_for_the_last: @intent.is_for_the_last)
+  prove if calls_the_last(old @pilgrimage, @intent) {
+    @pilgrimage.by_hand.gates.has(@intent.gates[0])
+      and @pilgrimage.by_hand.phase(@intent.gates[0]) == spacing
   }
 
   spec directed = @pilgrimage
   is_looping = @looper.mode == :playing
   footfalls = @looper.tick(edit @pilgrimage)
-  proof plays_one_tick(old @pilgrimage, directed, @pilgrimage, @touch, (old self).is_solo())
+  proof plays_one_tick(old @pilgrimage, directed, @pilgrimage, @intent, (old self).is_solo())
   @balance.tick(@pilgrimage, is_looping)
   for footfall in footfalls {
     sender = @pilgrimage.keeper(footfall.gate)
@@ -195,34 +195,34 @@ spec fn Instrument.ticks_to_fill(self, samples: Int) -> Int {
 // No loop is playing, and none can start without a command.
 spec fn Instrument.is_solo(self) -> Bool { @looper.mode == :stopped }
 
-// The loop goes by the ticks alone, however they're divided among blocks and touches.
+// The loop goes by the ticks alone, however they're divided among blocks and intents.
 spec fn has_looped(before: Instrument, after: Instrument, ticks: Int) -> Bool {
   if ticks == 0 { return identical(after.looper, before.looper) }
   plays_in_time(before.looper, after.looper, after.pilgrimage, ticks)
 }
 
-// What this many ticks of one touch do to the pilgrimage. It rules the gates that it holds, and in
+// What this many ticks of one intent do to the pilgrimage. It rules the gates that it holds, and in
 // a solo, the others too.
 spec fn has_played(
   before: Pilgrimage,
   after: Pilgrimage,
-  touch: Touch,
+  intent: Intent,
   ticks: Int,
   is_solo: Bool,
 ) -> Bool {
   if ticks == 0 { return identical(after, before) }
-  (slow, fast) = paces(before, touch)
-  after.by_hand.gates == touch.gates
-    and after.is_for_the_last == touch.is_for_the_last
+  (slow, fast) = paces(before, intent)
+  after.by_hand.gates == intent.gates
+    and after.is_for_the_last == intent.is_for_the_last
     and slow <= after.by_hand.pace <= fast
     and after.waiting <= before.waiting
-    and (after.waiting == 0 or not calls_the_last(before, touch))
+    and (after.waiting == 0 or not calls_the_last(before, intent))
     and (is_settled(after) or not (is_solo and is_settled(before)))
     and every gate: Gate {
       (from, to) = (before.bridge(gate), after.bridge(gate))
-      if is_solo or touch.gates.has(gate) {
+      if is_solo or intent.gates.has(gate) {
         most = stroll + gate.rate(if before.waiting == 0 { slowest_pace } else { fast })
-        has_admitted(before, after, touch, ticks, gate)
+        has_admitted(before, after, intent, ticks, gate)
           and has_walked(from, to, ticks * stroll, ticks * most)
       } else {
         has_walked(from, to, ticks * stroll, ticks * longest_step)
@@ -230,19 +230,19 @@ spec fn has_played(
     }
 }
 
-// All of the others are across, and this touch breaks the silence for him.
-spec fn calls_the_last(before: Pilgrimage, touch: Touch) -> Bool {
+// All of the others are across, and this intent breaks the silence for him.
+spec fn calls_the_last(before: Pilgrimage, intent: Intent) -> Bool {
   before.waiting == 1
     and before.arrived == everyone - 1
     and before.by_hand.gates.is_empty()
-    and touch.is_for_the_last
-    and not touch.gates.is_empty()
+    and intent.is_for_the_last
+    and not intent.gates.is_empty()
 }
 
-// The pace slides from where it was toward the touch's, unless the touch breaks a silence.
-spec fn paces(before: Pilgrimage, touch: Touch) -> (Pace, Pace) {
-  from = if before.by_hand.gates.is_empty() { touch.pace } else { before.by_hand.pace }
-  (min(from, touch.pace), max(from, touch.pace))
+// The pace slides from where it was toward the intent's, unless the intent breaks a silence.
+spec fn paces(before: Pilgrimage, intent: Intent) -> (Pace, Pace) {
+  from = if before.by_hand.gates.is_empty() { intent.pace } else { before.by_hand.pace }
+  (min(from, intent.pace), max(from, intent.pace))
 }
 
 // A shut gate lets nobody on. Until only the last is left, an open one lets a pilgrim on at each
@@ -251,15 +251,15 @@ spec fn paces(before: Pilgrimage, touch: Touch) -> (Pace, Pace) {
 spec fn has_admitted(
   before: Pilgrimage,
   after: Pilgrimage,
-  touch: Touch,
+  intent: Intent,
   ticks: Int,
   gate: Gate,
 ) -> Bool {
-  if not touch.gates.has(gate) {
+  if not intent.gates.has(gate) {
     return after.bridge(gate).boarded == before.bridge(gate).boarded
   }
 
-  (slow, fast) = paces(before, touch)
+  (slow, fast) = paces(before, intent)
   is_ready = after.bridge(gate).is_ready(after.by_hand.phase(gate))
   missed = if is_ready and not finds_room(before, gate) { spacing } else { 0 }
   after.waiting <= 1

@@ -4,7 +4,7 @@ import ./timber { sample_rate, sound_between }
 
 fn playing(gates: [Gate], pace: Pace) -> Instrument {
   var instrument = Instrument(Pilgrimage())
-  instrument.play(Touch { gates, pace })
+  instrument.play(Intent { gates, pace })
   instrument
 }
 
@@ -50,14 +50,14 @@ test "there's no sound without a footfall" {
   expect power(record_second(edit shut)) == 0.0
 
   var deserted = Instrument(Pilgrimage(arrived: everyone))
-  deserted.play(Touch { gates: Gate.all, pace: 25_600 })
+  deserted.play(Intent { gates: Gate.all, pace: 25_600 })
   expect power(record_second(edit deserted)) == 0.0
 }
 
 test "each pilgrim makes one knock, and walks on in silence" {
   var instrument = playing([:k], 200)
   expect knocks(record_second(edit instrument)) == [0, 250, 500, 750]
-  instrument.play(Touch { gates: [], pace: 200 })
+  instrument.play(Intent { gates: [], pace: 200 })
   expect power(record_second(edit instrument)[5000..]) == 0.0
   expect instrument.pilgrimage.crossing() == 4
 }
@@ -125,7 +125,7 @@ test "a high note is clean, though its footfalls land between samples" {
 test "two against three rises into a perfect fifth" {
   var instrument = playing([:a, :g], 200)
   expect knocks(record_second(edit instrument)) == [0, 333, 500, 666]
-  instrument.play(Touch { gates: [:a, :g], pace: 20_000 })
+  instrument.play(Intent { gates: [:a, :g], pace: 20_000 })
   _ = record_second(edit instrument)
   sound = record_second(edit instrument)
   expect share_at(sound, 200) > 0.15 and share_at(sound, 300) > 0.15
@@ -145,7 +145,7 @@ test "no change of chord or pace reaches 0.72 before the echo" (
 ) {
   var instrument = Instrument(Pilgrimage())
   for (chosen, pace, length) in moves {
-    instrument.play(Touch { gates: Gate.all.filter(gate => chosen.has(gate)), pace })
+    instrument.play(Intent { gates: Gate.all.filter(gate => chosen.has(gate)), pace })
     expect record_stereo(edit instrument, 8 * Int(length)).all(sample => sample.abs() < 0.72)
   }
 }
@@ -154,7 +154,7 @@ test "a slide from one end to the other settles within half a second" {
   (from, to) = each((100, 51_200), (51_200, 100))
   var instrument = playing([:a], from)
   _ = record_stereo(edit instrument, 1)
-  instrument.play(Touch { gates: [:a], pace: to })
+  instrument.play(Intent { gates: [:a], pace: to })
   _ = record_stereo(edit instrument, sample_rate / 2)
   expect instrument.pilgrimage.by_hand.pace == to
 }
@@ -168,16 +168,16 @@ test "the sound is the same in blocks of any size" (sizes: List<u8>) {
 
 test "a held gate keeps its rate while another comes and goes between the blocks" {
   var instrument = Instrument(Pilgrimage()), block = List.filled(256, F32(0.0))
-  touches = List.filled_by(375, i => Touch { gates: [Gate.h, :a][..1 + i % 2], pace: 26_400 })
-  expect count_one_second(edit instrument, touches, edit block, :h, 26_400) == 440
+  intents = List.filled_by(375, i => Intent { gates: [Gate.h, :a][..1 + i % 2], pace: 26_400 })
+  expect count_one_second(edit instrument, intents, edit block, :h, 26_400) == 440
 }
 
-// Records one touch for this many seconds, and then a rest, and leaves that looping.
+// Records one intent for this many seconds, and then a rest, and leaves that looping.
 fn looping(gates: [Gate], pace: Pace, seconds: F64, rest: F64) -> Instrument {
   var instrument = playing(gates, pace)
   instrument.command(:record)
   _ = record_stereo(edit instrument, (seconds * F64(sample_rate)).to_int_clamped(0, 1_000_000))
-  instrument.play(Touch { gates: [], pace })
+  instrument.play(Intent { gates: [], pace })
   _ = record_stereo(edit instrument, (rest * F64(sample_rate)).to_int_clamped(0, 1_000_000))
   instrument.command(:record)
   instrument
@@ -185,7 +185,7 @@ fn looping(gates: [Gate], pace: Pace, seconds: F64, rest: F64) -> Instrument {
 
 test "the loop knocks on its own beats in every round, with nobody touching the instrument" {
   var instrument = looping([:a, :g], 200, 0.9, 1.1)
-  instrument.play(Touch { gates: [], pace: 51_200 })
+  instrument.play(Intent { gates: [], pace: 51_200 })
   for _ in 0..10 {
     expect knocks(record_second(edit instrument) + record_second(edit instrument))
       == [0, 333, 500, 666]
@@ -198,7 +198,7 @@ test "the loop knocks on its own beats in every round, with nobody touching the 
 
 test "a note over a looped note makes two pitches, each from its own pace" {
   var instrument = looping([:a], 11_000, 0.7, 0.0)
-  instrument.play(Touch { gates: [:d], pace: 25_600 })
+  instrument.play(Intent { gates: [:d], pace: 25_600 })
   _ = record_second(edit instrument)
   before = instrument.pilgrimage.waiting
   sound = record_second(edit instrument)
@@ -214,7 +214,7 @@ const quarter_second = 94  // This is in ticks.
 // Holds these gates for so many quarter seconds, and gives each bridge's own loudness in each, in
 // dB.
 fn hold(edit instrument: Instrument, gates: [Gate], pace: Pace, quarters: Int) -> List<List<F64>> {
-  instrument.play(Touch { gates, pace })
+  instrument.play(Intent { gates, pace })
   var heard = List.filled(Gate.all.size, List<F64>())
   for _ in 0..quarters {
     var powers = List.filled(Gate.all.size, 0.0)
@@ -367,10 +367,10 @@ test "a chord that comes in as the loop stops treads softly for a moment" {
   instrument.command(:record)
   _ = record_stereo(edit instrument, 375 * tick_samples)
   instrument.command(:record)
-  instrument.play(Touch { gates: [:k], pace: 12_800 })
+  instrument.play(Intent { gates: [:k], pace: 12_800 })
   _ = record_stereo(edit instrument, 376 * tick_samples)
   instrument.command(:play)
-  instrument.play(Touch { gates: [:s, :f, :h], pace: 12_800 })
+  instrument.play(Intent { gates: [:s, :f, :h], pace: 12_800 })
   for (ticks, peak) in [(5, "0.060"), (369, "0.332")] {
     sound = record_stereo(edit instrument, ticks * tick_samples)
     expect sound.map(sample => F64(sample).abs()).max()?.to_fixed(3) == peak

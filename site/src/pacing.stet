@@ -15,11 +15,11 @@ pub var is_held = false
 // `overtaken` from when a later one takes the pace until it's lifted.
 pub type Grip = picture | gauge | overtaken
 
-pub data Pointer { is_finger: Bool, grip: Grip }
+pub data PointerState { is_finger: Bool, grip: Grip }
 
 // The fingers on the picture and every pointer on its gauge, by id, in the order that they got
 // there.
-pub var pointers = Map<Int, Pointer>()
+pub var pointers = Map<Int, PointerState>()
 
 fn grip_of(id: Int) -> Grip { @pointers.get(id)?.grip else :picture }
 
@@ -40,13 +40,13 @@ pub fn move(id: Int, is_finger: Bool, locate: fn() -> Spot?) {
 
   // The mouse neither takes the pace from a finger nor loses it to one.
   if not is_finger { return }
-  @pointers[id] = Pointer { is_finger, grip }
+  @pointers[id] = PointerState { is_finger, grip }
   overtake(edit @pointers, id, is_heeded)
 }
 
 // Takes the pace from the fingers that got there before this one. One that's dragged up from a key
 // isn't heeded while the pace is held, so it leaves a finger on the gauge alone.
-fn overtake(edit arrivals: Map<Int, Pointer>, id: Int, is_heeded: Bool) {
+fn overtake(edit arrivals: Map<Int, PointerState>, id: Int, is_heeded: Bool) {
   for other, edit earlier in arrivals {
     if other == id { return }
     if earlier.is_finger and (is_heeded or earlier.grip != :gauge) { earlier.grip = :overtaken }
@@ -54,7 +54,7 @@ fn overtake(edit arrivals: Map<Int, Pointer>, id: Int, is_heeded: Bool) {
 }
 
 pub fn grip_gauge(id: Int, is_finger: Bool) {
-  if grip_of(id) != :overtaken { @pointers[id] = Pointer { is_finger, grip: :gauge } }
+  if grip_of(id) != :overtaken { @pointers[id] = PointerState { is_finger, grip: :gauge } }
 }
 
 pub fn forget(id: Int) { @pointers.retain((other, _) => other != id) }

@@ -1,6 +1,6 @@
 // Plays written passages on the instrument, and measures their level. That's their peak with the
 // echo, and before the limiter, which would hide a level that had been raised.
-import ./instrument { Instrument, Touch }
+import ./instrument { Instrument, Intent }
 import ./pilgrimage { Pilgrimage }
 import ./speakers { echo_of }
 import ./timber { tick_samples }
@@ -16,7 +16,7 @@ pub data Piece { hands: Passage, looped: Passage = [] }
 pub fn play(edit instrument: Instrument, passage: Passage, channel: Int) -> List<F64> {
   var sound = List<F64>()
   for (keys, pace, ticks) in passage {
-    instrument.play(Touch { gates: Gate.all.filter(gate => keys.contains(gate.name)), pace })
+    instrument.play(Intent { gates: Gate.all.filter(gate => keys.contains(gate.name)), pace })
     var block = List.filled(2 * tick_samples * ticks, F32(0.0))
     instrument.fill(edit block)
     for i in channel..block.size by 2 { sound.push(F64(block[i])) }

@@ -1,5 +1,5 @@
 // Keeps the instrument running. The pilgrimage and the looper live on the audio thread. At each
-// frame the page sends that the player's touch and commands, and gets back a copy to show.
+// frame the page sends that the player's intent and commands, and gets back a copy to show.
 import browser
 import runs
 import sound
@@ -105,16 +105,16 @@ fn perform_aloud(to: Output) {
   ) else return
   node.connect(to.valley)
   loop {
-    (touch, commands, known) = (hands.touch, take_unsent(), @kept_phrase.number)
+    (intent, commands, known) = (hands.intent, take_unsent(), @kept_phrase.number)
     (pilgrimage, loop_progress, new_phrase) = await instrument.run((edit it) => {
-      it.play(touch)
+      it.play(intent)
       for command in commands { it.command(command) }
       (it.pilgrimage, it.looper.progress(), it.looper.phrase_unless(known))
     })
 
     show(pilgrimage)
     show_loop(loop_progress, new_phrase)
-    await next_frame_or_change(touch.gates)
+    await next_frame_or_change(intent.gates)
   }
 }
 
@@ -123,8 +123,8 @@ fn perform_silently() {
   var pilgrimage = copy @latest, looper = Looper(@kept_phrase), ticks = 0
   start = Clock.monotonic()
   loop {
-    touch = hands.touch
-    pilgrimage.direct(touch.gates, touch.pace, is_for_the_last: touch.is_for_the_last)
+    intent = hands.intent
+    pilgrimage.direct(intent.gates, intent.pace, is_for_the_last: intent.is_for_the_last)
     for command in take_unsent() { looper.obey(command) }
     show_loop(looper.progress(), looper.phrase_unless(@kept_phrase.number))
     await next_frame_or_change(pilgrimage.by_hand.gates)
@@ -144,7 +144,7 @@ fn next_frame_or_change(gates: [Gate]) {
   await runs.race(
     () => { _ = await Window.next_frame() },
     () => {
-      await until hands.touch.gates != gates or not @unsent.is_empty()
+      await until hands.intent.gates != gates or not @unsent.is_empty()
     },
   )
 }
@@ -176,7 +176,7 @@ task shut_gates_before_the_last {
   hands.shut_gates_behind_the_crowd()
 }
 
-tested claim if hands.touch.is_for_the_last { @latest.waiting <= 1 }
+tested claim if hands.intent.is_for_the_last { @latest.waiting <= 1 }
 
 // Pilgrims aren't spent while nobody is watching.
 task shut_gates_when_hidden {

@@ -104,7 +104,7 @@ task paint_river {
     water.draw_glints(pen, size, @light, seconds)
     is_finale = performance.latest.waiting == 0
     for i, gate in Gate.all {
-      swing = if hands.touch.gates.has(gate) or performance.looped_gates.has(gate) {
+      swing = if hands.intent.gates.has(gate) or performance.looped_gates.has(gate) {
         elapsed / opening_ms
       } else {
         -elapsed / shutting_ms

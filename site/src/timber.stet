@@ -11,11 +11,11 @@ pub const tick_samples = sample_rate / ticks_per_second
 
 // The ways that the first bridge's planks vibrate. `decay` is how fast each dies away, per second.
 // The gains alternate in sign, or neighbors would cancel and leave some notes hollow.
-table Mode | hertz: F64 | decay: F64 | gain: F64 {
-  hull     | 256.0      | 55.0       | 0.34
-  beam     | 590.0      | 90.0       | -0.2
-  plank    | 1030.0     | 150.0      | 0.11
-  peg      | 1720.0     | 260.0      | -0.05
+table Resonance | hertz: F64 | decay: F64 | gain: F64 {
+  hull          | 256.0      | 55.0       | 0.34
+  beam          | 590.0      | 90.0       | -0.2
+  plank         | 1030.0     | 150.0      | 0.11
+  peg           | 1720.0     | 260.0      | -0.05
 }
 
 // This keeps the loudest chords and their echo under the limiter, which would roughen them.
@@ -42,14 +42,14 @@ pub type Timber {
   sag: F64 = 0.0,
   pub readonly is_ringing: Bool = false,
 }
-  claim @vibrations.size == Mode.all.size
+  claim @vibrations.size == Resonance.all.size
   claim @forces.size == tick_samples + 1 and @samples.size == tick_samples
   claim every method { @gate == old @gate }
 
 pub fn Timber.new(gate: Gate) -> Timber {
   Timber {
     gate,
-    vibrations: List.filled(Mode.all.size, Vibration {}),
+    vibrations: List.filled(Resonance.all.size, Vibration {}),
     forces: List.filled(tick_samples + 1, 0.0),
     samples: List.filled(tick_samples, 0.0),
   }
@@ -86,7 +86,7 @@ pub fn Timber.ring(edit self, crowd: F64, edit stereo: [F64]) {
   if not @is_ringing { return }
 
   @samples.fill(0.0)
-  for mode in Mode.all { @vibrate(mode, crowd) }
+  for resonance in Resonance.all { @vibrate(resonance, crowd) }
   @mix_into(edit stereo)
 
   carried = @forces[tick_samples]
@@ -97,13 +97,13 @@ pub fn Timber.ring(edit self, crowd: F64, edit stereo: [F64]) {
     or @vibrations.any(it => it.height.hypot(it.speed) > inaudible)
 }
 
-fn Timber.vibrate(edit self, mode: Mode, crowd: F64) {
+fn Timber.vibrate(edit self, resonance: Resonance, crowd: F64) {
   // A quicker bridge is built of shorter planks, so that the ear can tell two rhythms apart.
-  angle = tau * mode.hertz * F64(@gate.beats) / F64(Gate.a.beats * sample_rate)
-  kept = (-(mode.decay + muffling * crowd) / F64(sample_rate)).exp()
+  angle = tau * resonance.hertz * F64(@gate.beats) / F64(Gate.a.beats * sample_rate)
+  kept = (-(resonance.decay + muffling * crowd) / F64(sample_rate)).exp()
   (cosine, sine) = (kept * angle.cos(), kept * angle.sin())
-  gain = mode.gain
-  var height = @vibrations[Int(mode)].height, speed = @vibrations[Int(mode)].speed
+  gain = resonance.gain
+  var height = @vibrations[Int(resonance)].height, speed = @vibrations[Int(resonance)].speed
   for i in 0..tick_samples {
     pushed = speed + @forces[i]
     speed = pushed * cosine - height * sine
@@ -111,7 +111,7 @@ fn Timber.vibrate(edit self, mode: Mode, crowd: F64) {
     @samples[i] += gain * height
   }
 
-  @vibrations[Int(mode)] = Vibration { height, speed }
+  @vibrations[Int(resonance)] = Vibration { height, speed }
 }
 
 // Each bridge is heard from where it's seen, with the first on the left.

@@ -1,17 +1,17 @@
 part of instrument
 
-// Plays a second as the audio thread does, with a touch before each block, and returns how many
+// Plays a second as the audio thread does, with an intent before each block, and returns how many
 // stepped on at one gate. The other gates and the loop may do anything. This is only here to be
 // proved.
 pub fn count_one_second(
   edit instrument: Instrument,
-  touches: [Touch],
+  intents: [Intent],
   edit block: [F32],
   gate: Gate,
   pace: Pace,
 ) -> Int {
-  require touches.size * block.size == 2 * sample_rate
-  require touches.all(touch => touch.pace == pace and touch.gates.has(gate))
+  require intents.size * block.size == 2 * sample_rate
+  require intents.all(intent => intent.pace == pace and intent.gates.has(gate))
   require instrument.pilgrimage.by_hand.pace == pace
     or instrument.pilgrimage.by_hand.gates.is_empty()
 
@@ -22,13 +22,13 @@ pub fn count_one_second(
 
   first = instrument.pilgrimage.bridge(gate).boarded
   spec var ticks = 0
-  for i, touch in touches {
+  for i, intent in intents {
     invariant ticks >= 0
       and instrument.played == old instrument.played + i * block.size - ticks * 2 * tick_samples
     invariant has_held(old instrument.pilgrimage, instrument.pilgrimage, gate, pace, ticks)
 
     spec more = instrument.ticks_to_fill(block.size)
-    instrument.play(touch)
+    instrument.play(intent)
     instrument.fill(edit block)
     spec ticks += more
   }
@@ -58,47 +58,47 @@ spec fn has_held(
       or (finds_room(after, gate) and beaten(before, after, gate) == ticks * gate.rate(pace)))
 }
 
-// One more tick of the same touch goes on from where the others left off.
+// One more tick of the same intent goes on from where the others left off.
 proof fn plays_on(
   start: Pilgrimage,
   before: Pilgrimage,
   after: Pilgrimage,
-  touch: Touch,
+  intent: Intent,
   ticks: Int,
   is_solo: Bool,
 ) {
-  require ticks >= 0, has_played(start, before, touch, ticks, is_solo)
-  require has_played(before, after, touch, 1, is_solo)
+  require ticks >= 0, has_played(start, before, intent, ticks, is_solo)
+  require has_played(before, after, intent, 1, is_solo)
 
-  claim has_played(start, after, touch, ticks + 1, is_solo)
+  claim has_played(start, after, intent, ticks + 1, is_solo)
 }
 
-// A touch is passed on, which gives `directed`, and then a tick passes.
+// An intent is passed on, which gives `directed`, and then a tick passes.
 proof fn plays_one_tick(
   before: Pilgrimage,
   directed: Pilgrimage,
   after: Pilgrimage,
-  touch: Touch,
+  intent: Intent,
   is_solo: Bool,
 ) {
   spec pace = directed.by_hand.pace
 
-  require paces(before, touch).0 <= pace <= paces(before, touch).1
-  require is_directed(before.by_hand, directed.by_hand, touch.gates, pace, before.is_clear())
+  require paces(before, intent).0 <= pace <= paces(before, intent).1
+  require is_directed(before.by_hand, directed.by_hand, intent.gates, pace, before.is_clear())
   require after.waiting <= directed.waiting, directed.waiting == before.waiting
-  require after.by_hand.gates == touch.gates, after.by_hand.pace == pace
-  require after.is_for_the_last == touch.is_for_the_last
-  require after.waiting == 0 or not calls_the_last(before, touch)
+  require after.by_hand.gates == intent.gates, after.by_hand.pace == pace
+  require after.is_for_the_last == intent.is_for_the_last
+  require after.waiting == 0 or not calls_the_last(before, intent)
   require every gate: Gate { identical(directed.bridge(gate), before.bridge(gate)) }
   require every gate: Gate {
     has_walked(before.bridge(gate), after.bridge(gate), stroll, longest_step)
   }
 
   require every gate: Gate {
-    if is_solo or touch.gates.has(gate) { follows_the_hands(directed, after, gate) }
+    if is_solo or intent.gates.has(gate) { follows_the_hands(directed, after, gate) }
   }
 
-  claim has_played(before, after, touch, 1, is_solo)
+  claim has_played(before, after, intent, 1, is_solo)
 
   prove if is_solo and is_settled(before) { is_settled(after) }
 }
