@@ -1,7 +1,25 @@
 import test_tabs { css, wait }
-import ./helpers { NoSpeakers, begun, lit_keys, open_with_arrived, raise_octaves, rates, tally }
+import ./helpers {
+  NoSpeakers, Pointer, begun, lit_keys, open_with_arrived, raise_octaves, rates, subtitle, tally,
+}
 
 with test_tabs, Speakers = NoSpeakers {}
+
+test "README.md's example runs as it's shown" {
+  set_time_limit(2m)
+  tab = begun()
+  Pointer.mouse.move_to(tab, 600.0, 1)
+  for key in ["a", "g"] { tab.key_down(key) }
+  for (octave, a, g, caption) in [
+    (1, "2", "3", "footsteps"), (5, "32", "48", "a hum"), (8, "256", "384", "a perfect fifth"),
+    (1, "2", "3", "footsteps"),
+  ] {
+    Pointer.mouse.move_to(tab, 600.0, octave)
+    expect tab.texts(css(".octave"))[octave] == a
+    expect tab.texts(css(".key[aria-pressed=true] .rate")) == [a, g]
+    expect subtitle(tab)[0] == "2 against 3: {caption}"
+  }
+}
 
 test "a gate is open for as long as its key is held" {
   tab = open_with_arrived(0)
