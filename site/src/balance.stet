@@ -33,13 +33,13 @@ pub fn Balance.tick(edit self, pilgrimage: Pilgrimage, is_looping: Bool) {
   }
 
   @is_looping = is_looping
-  @by_hand = @by_hand.after_beats(pilgrimage.by_hand)
+  @by_hand.follow(pilgrimage.by_hand)
 
   // A loop may start right on top of knocks that were as loud as a solo's.
-  @by_loop = if is_looping {
-    @by_loop.after_beats(pilgrimage.by_loop)
+  if is_looping {
+    @by_loop.follow(pilgrimage.by_loop)
   } else {
-    Tread { ringing: @by_hand.ringing }
+    @by_loop = Tread { ringing: @by_hand.ringing }
   }
 
   @solo.tick(pilgrimage)
@@ -81,11 +81,13 @@ type Tread {
   claim @gates.size <= 8 and 0.0 <= @ringing <= 8.0 and 0.0 <= @stir <= 64.0
 
 // One tick later, these gates are open and this many knocks are loud.
-fn Tread.after(self, take gates: List<Gate>, ringing: F64) -> Tread {
+fn Tread.tick(edit self, take gates: List<Gate>, ringing: F64) {
   proved require gates.size <= 8 and 0.0 <= ringing <= 8.0
 
-  stir = max(@stir * fading, changes(@gates, gates) * @ringing)
-  Tread { gates, ringing, stir }
+  stirred = if @ringing > 0.0 { changes(@gates, gates) * @ringing } else { 0.0 }
+  @stir = max(@stir * fading, stirred)
+  @gates = gates
+  @ringing = ringing
 }
 
 fn Tread.gates_counted(self) -> F64 { F64(@gates.size) + @stir }
@@ -94,10 +96,10 @@ fn Tread.loudness(self) -> F64 { 1.0 / @gates_counted().sqrt() }
 
 // A player's knocks are counted from their own beats, and then fade. Counting them on the bridges,
 // which are shared, would let the other player move this one's loudness.
-fn Tread.after_beats(self, pulse: Pulse) -> Tread {
+fn Tread.follow(edit self, pulse: Pulse) {
   gates = Gate.all.filter(gate => pulse.gates.has(gate))
   beats = gates.count(gate => pulse.phase(gate) <= gate.rate(pulse.pace))
-  @after(gates, max(@ringing * fading, F64(beats)))
+  @tick(gates, max(@ringing * fading, F64(beats)))
 }
 
 // Once the loop stops, a solo's chord can land right on top of its last knocks. So this follows
@@ -110,7 +112,7 @@ fn SoloTread.tick(edit self, pilgrimage: Pilgrimage) {
   if not @has_a_looped_knock and pilgrimage.by_loop.gates.is_empty() { @tread.ringing = 0.0 }
 
   trodden = Gate.all.filter(gate => not pilgrimage.bridge(gate).has_room())
-  @tread = @tread.after(Gate.all.filter(gate => pilgrimage.is_open(gate)), F64(trodden.size))
+  @tread.tick(Gate.all.filter(gate => pilgrimage.is_open(gate)), F64(trodden.size))
   @has_a_looped_knock = trodden.any(gate => pilgrimage.bridge(gate).sender == :looper)
 }
 
